@@ -1,0 +1,127 @@
+// A stack of pieces, held in one word.
+//
+// Each piece is a bit that names its owner, with the top piece in bit 0. A marker bit sits just
+// beyond the bottom piece, so the word also says how tall the tower is. From the bottom up, white,
+// black, black is 0b1_011, and a tower with no pieces is 0b1.
+
+pub const max_height = 63
+
+pub type Height = Int where 0 <= it <= max_height
+
+pub type Player = white | black
+
+pub inline fn Player.opponent(self) -> Player {
+  if self == :white { :black } else { :white }
+}
+
+pub type Tower { word: u64 } where word != 0
+
+pub Tower is Equal
+
+pub inline fn Tower.empty() -> Tower { Tower { word: 1 } }
+
+pub inline fn Tower.single(owner: Player) -> Tower { Tower { word: 0b10 | u64(Int(owner)) } }
+
+pub inline fn Tower.height(self) -> Height {
+  claim @word >> result == 1
+
+  63 - @word.leading_zeros()
+}
+
+pub inline fn Tower.is_empty(self) -> Bool { @word == 1 }
+
+pub inline fn Tower.top(self) -> Player? { @piece(0) }
+
+// Returns the owner of the piece that has `depth` pieces above it, if there is one.
+pub inline fn Tower.piece(self, depth: Int) -> Player? {
+  if depth < 0 or depth >= @height() { return none }
+  if (@word >> depth) & 1 == 0 { :white } else { :black }
+}
+
+// Returns how many of the pieces are the player's, buried or not.
+pub inline fn Tower.count(self, player: Player) -> Int {
+  black = @word.count_ones() - 1
+  if player == :black { black } else { @height() - black }
+}
+
+// This takes one shift, and doesn't count the pieces.
+pub inline fn Tower.has_at_least(self, count: Height) -> Bool {
+  claim result == (@height() >= count)
+
+  @word >> count != 0
+}
+
+// Cuts the tower in two, and returns what's left below and then the top `count` pieces.
+pub inline fn Tower.split(self, count: Height) -> (Tower, Tower) {
+  require @has_at_least(count)
+  claim is_stacked(self, result.0, result.1, count) by bits
+  claim result.1.height() == count
+
+  marker = u64(1) << count
+  (Tower { word: @word >> count }, Tower { word: marker | (@word & (marker - 1)) })
+}
+
+// Returns this tower with the top `count` pieces of `source` put on it.
+pub inline fn Tower.with_top_of(self, source: Tower, count: Height) -> Tower {
+  require source.has_at_least(count), @word >> (max_height - count) <= 1
+  claim is_stacked(result, self, source, count)
+
+  whole = Tower { word: (@word << count) | (source.word & ((u64(1) << count) - 1)) }
+  prove whole.word >> count == @word
+  proof height_after_shift(whole, self, count)
+  whole
+}
+
+pub inline fn Tower.with_piece(self, owner: Player) -> Tower {
+  @with_top_of(Tower.single(owner), 1)
+}
+
+proof fn height_after_shift(whole: Tower, lower: Tower, count: Height) {
+  require whole.word >> count == lower.word
+  claim whole.height() == lower.height() + count by bits
+}
+
+// Whether `whole` is all of `lower` and then the top `count` pieces of `upper`, each in its order.
+spec fn is_stacked(whole: Tower, lower: Tower, upper: Tower, count: Int) -> Bool {
+  whole.height() == lower.height() + count and every depth in 0..64 {
+    owner_bit(whole, depth)
+      == if depth < count { owner_bit(upper, depth) } else { owner_bit(lower, depth - count) }
+  }
+}
+
+spec fn owner_bit(tower: Tower, depth: Int) -> Bool {
+  0 <= depth < 64 and (tower.word >> depth) & 1 == 1
+}
+
+// Reads a tower from the bottom up, with w and b for the pieces, or "." for an empty one. Returns
+// none for any other text, or for more pieces than a word can hold.
+pub fn Tower.parse(text: Str) -> Tower? {
+  if text == "." { return Tower.empty() }
+  if text.is_empty() or text.size > max_height { return none }
+
+  var tower = Tower.empty()
+  for letter in text.bytes {
+    owner: Player = match letter {
+      'w' => :white
+      'b' => :black
+      else => return none
+    }
+
+    tower = tower.with_piece(owner)
+  }
+
+  tower
+}
+
+pub Tower is Shown {
+  fn text(self) -> Text {
+    if @is_empty() { return "." }
+
+    var letters = ""
+    for depth in reverse 0..@height() {
+      letters.push(if @piece(depth) == :white { 'w' } else { 'b' })
+    }
+
+    letters
+  }
+}
