@@ -2,9 +2,29 @@
 
 pub module
 
+import ./engine/board
 import ./engine/tower
 
 pub type Height = tower.Height
 
 pub type Player = tower.Player
 pub type Tower = tower.Tower
+
+pub type Board = board.Board
+pub type BoardError = board.BoardError
+pub type Direction = board.Direction
+pub type Side = board.Side
+pub type Square = board.Square
+pub type Squares = board.Squares
+
+// Columns and rows are counted from 0, at the bottom left.
+pub fn square_at(column: Int, row: Int) -> Square {
+  require 0 <= column < 8, 0 <= row < 8
+
+  board.square_at(column, row)
+}
+
+// Reads a name from "a1" to "h8".
+pub fn parse_square(name: Str) -> Square? { board.parse_square(name) }
+
+pub fn square_name(square: Square) -> Text { board.square_name(square) }

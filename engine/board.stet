@@ -1,0 +1,131 @@
+// The squares that a game is played on: a rectangle of up to 8 by 8, which may have holes.
+
+const max_side = 8
+
+pub type Side = Int where 1 <= it <= max_side
+
+// A square's number is 8 * row + column on a board of any size, and a1, at the bottom left, is 0.
+pub type Square = Int where 0 <= it < 64
+
+// A bitboard, which has the bit for each square that's in it.
+pub type Squares = u64
+
+// The step is what a move of one square adds to a square's number.
+pub table Direction | step: Int | symbol: Str {
+  up                | 8         | "+"
+  right             | 1         | ">"
+  down              | -8        | "-"
+  left              | -1        | "<"
+}
+
+pub type Board {
+  pub readonly columns: Side,
+  pub readonly rows: Side,
+  pub readonly squares: Squares,
+  reaches: [[Reach; 4]; 64],
+}
+
+pub Board is Equal
+
+type Reach = u8 where it < max_side
+
+pub type BoardError = no_squares | too_large | uneven_rows | unknown_symbol(Text)
+
+pub BoardError is Shown {
+  fn text(self) -> Text {
+    match self {
+      :no_squares => "a board needs at least one square"
+      :too_large => "a board can have at most {max_side} rows and {max_side} columns"
+      :uneven_rows => "the rows of a board have to be the same length"
+      :unknown_symbol(symbol) => "'{symbol}' isn't . for a square or # for a hole"
+    }
+  }
+}
+
+pub fn Board.rectangle(columns: Side, rows: Side) -> Board {
+  var squares: Squares = 0
+  for row in 0..rows {
+    for column in 0..columns { squares |= only(square_at(column, row)) }
+  }
+
+  board_of(columns, rows, squares)
+}
+
+// Reads a drawing with a line for each row, from the top one down. A square is "." and a hole is
+// "#", with spaces between them.
+pub fn Board.parse(drawing: Str) -> Board fails BoardError {
+  grid = cells_of(drawing)
+  if grid.is_empty() { fail BoardError.no_squares }
+  if grid.any(cells => cells.size != grid[0].size) { fail BoardError.uneven_rows }
+  rows = Side.of(grid.size) else fail BoardError.too_large
+  columns = Side.of(grid[0].size) else fail BoardError.too_large
+
+  var squares: Squares = 0
+  for row, cells in grid {
+    for column, cell in cells {
+      if cell == "#" { continue }
+      if cell != "." { fail BoardError.unknown_symbol(cell) }
+      squares |= only(square_at(column, row))
+    }
+  }
+
+  if squares == 0 { fail BoardError.no_squares }
+  board_of(columns, rows, squares)
+}
+
+// Returns the words on each line of a drawing, with the bottom row first and no blank lines.
+pub fn cells_of(drawing: Str) -> List<List<Str>> {
+  drawing.lines().reversed().filter(line => not line.is_blank()).map(line => line.words().list())
+}
+
+fn board_of(columns: Side, rows: Side, squares: Squares) -> Board {
+  var reaches: [[Reach; 4]; 64] = [[0; 4]; 64]
+  for square in 0..64 {
+    for direction in Direction.all {
+      reaches[square][Int(direction)] = measure_reach(squares, square, direction)
+    }
+  }
+
+  Board { columns, rows, squares, reaches }
+}
+
+fn measure_reach(squares: Squares, from: Square, direction: Direction) -> Reach {
+  for distance in 1..max_side {
+    to = Square.of(from + distance * direction.step) else return u8(distance - 1)
+    is_in_line = direction is :up | :down or row_of(to) == row_of(from)
+    if not is_in_line or not has(squares, to) { return u8(distance - 1) }
+  }
+
+  max_side - 1
+}
+
+pub inline fn Board.has(self, square: Square) -> Bool { has(@squares, square) }
+
+// Returns how many squares there are in a line from this one, before an edge or a hole.
+pub inline fn Board.reach(self, from: Square, direction: Direction) -> Int {
+  @reaches[from][Int(direction)]
+}
+
+pub inline fn only(square: Square) -> Squares { u64(1) << square }
+
+pub inline fn has(squares: Squares, square: Square) -> Bool { (squares >> square) & 1 == 1 }
+
+// Columns and rows are counted from 0, at the bottom left.
+pub inline fn square_at(column: Int, row: Int) -> Square {
+  require 0 <= column < max_side, 0 <= row < max_side
+
+  max_side * row + column
+}
+
+inline fn row_of(square: Square) -> Int { square / max_side }
+
+// Reads a name from "a1" to "h8".
+pub fn parse_square(name: Str) -> Square? {
+  [letter, digit] = name.bytes else return none
+  if letter is not 'a'..='h' or digit is not '1'..='8' { return none }
+  square_at(letter - 'a', digit - '1')
+}
+
+pub fn square_name(square: Square) -> Text {
+  "{Char('a' + u8(square % max_side))}{row_of(square) + 1}"
+}
