@@ -3,12 +3,15 @@
 pub module
 
 import ./engine/board
+import ./engine/move
 import ./engine/tower
 
 pub type Height = tower.Height
 
 pub type Player = tower.Player
 pub type Tower = tower.Tower
+
+pub type Move = move.Move
 
 pub type Board = board.Board
 pub type BoardError = board.BoardError

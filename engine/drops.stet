@@ -1,0 +1,68 @@
+// The ways to drop carried pieces along a line, worked out when the program is built.
+//
+// A drop mask has a bit for each carried piece, from the lowest piece in bit 0. A bit is set where
+// that piece is the last one to be left on its square. So 0b10_1 drops one piece and then two, a
+// mask's width is the number of pieces that it carries, and each bit that's set is one square.
+
+pub const max_carry = 8
+
+// A line on the board has at most 8 squares, and a spread starts on one of them.
+const max_distance = 7
+
+pub type DropMask = u8
+pub type Lift = Int where 0 <= it <= max_carry
+pub type Distance = Int where 0 <= it <= max_distance
+
+// Row n has the masks that carry up to n pieces, with the shortest spreads first. So those that fit
+// within a distance are the start of the row, and `counts` says how many of them there are.
+type MaskRow { masks: [DropMask; 256], counts: [u8; max_distance + 1] }
+
+const rows = mask_rows()
+
+fn mask_rows() -> [MaskRow; max_carry + 1] {
+  var built = [MaskRow { masks: [0; 256], counts: [0; max_distance + 1] }; max_carry + 1]
+  for lift, edit row in built {
+    var count: u8 = 0
+    for distance in 1..=max_distance {
+      for mask in 1..1 << lift {
+        if mask.count_ones() != distance { continue }
+        row.masks[count] = u8(mask)
+        count += 1
+      }
+
+      row.counts[distance] = count
+    }
+  }
+
+  built
+}
+
+// Returns each way to drop up to `lift` pieces on up to `reach` squares.
+pub inline fn masks(lift: Lift, reach: Distance) -> [DropMask] {
+  rows[lift].masks[..rows[lift].counts[reach]]
+}
+
+// Returns the mask that leaves these numbers of pieces on one square after another. It's none if
+// there are no drops, if one is less than 1, or if they come to more than a mask can carry.
+pub fn mask_of(drops: [Int]) -> DropMask? {
+  if drops.is_empty() { return none }
+
+  var mask: DropMask = 0, carried = 0
+  for count in drops {
+    if not 1 <= count <= max_carry - carried { return none }
+    carried += count
+    mask |= u8(1) << (carried - 1)
+  }
+
+  mask
+}
+
+// Calls visit with the number of pieces that's left on each square, nearest first.
+pub inline fn each_drop(mask: DropMask, visit: fn(Lift)) {
+  var rest = u32(mask)
+  while rest != 0 {
+    count = rest.trailing_zeros() + 1
+    visit(count)
+    rest >>= count
+  }
+}

@@ -1,0 +1,38 @@
+fn drops_of(mask: DropMask) -> List<Int> {
+  var drops = List<Int>()
+  each_drop(mask, count => drops.push(count))
+  drops
+}
+
+// Every list of at most `reach` positive numbers that add up to at most `lift`, even the empty one.
+fn plain_drops(lift: Int, reach: Int) -> List<List<Int>> {
+  var lists: List<List<Int>> = [[]]
+  if reach == 0 { return lists }
+  for first in 1..=lift {
+    for rest in plain_drops(lift - first, reach - 1) { lists.push([first] + rest) }
+  }
+
+  lists
+}
+
+test "the table has each way to drop pieces once, for every lift and reach" {
+  for lift in 0..=max_carry {
+    for reach in 0..=max_distance {
+      expected = plain_drops(lift, reach).filter(drops => not drops.is_empty())
+      expect masks(lift, reach).map(drops_of).sorted() == expected.sorted()
+    }
+  }
+}
+
+test "each mask stands for its own list of drops" {
+  expect drops_of(0b10_1) == [1, 2]
+  for mask in 1..256 { expect mask_of(drops_of(u8(mask))) == u8(mask) }
+}
+
+test mask_of {
+  []                   => none
+  [1, 0]               => none
+  [-1]                 => none
+  [4, 5]               => none
+  [1, Int.max_value()] => none
+}
