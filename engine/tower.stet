@@ -14,7 +14,7 @@ pub inline fn Player.opponent(self) -> Player {
   if self == :white { :black } else { :white }
 }
 
-pub type Tower { word: u64 } where word != 0
+pub type Tower { pub readonly word: u64 } where word != 0
 
 pub Tower is Equal
 

@@ -1,0 +1,56 @@
+// A game in progress. It's one plain value with no heap memory, so it's cheap to copy.
+part diagram
+
+import ./board { Square, Squares }
+import ./rules { Rules }
+import ./tower { Player, Tower }
+
+// The arrays of two have white's entry and then black's.
+pub type Game {
+  pub readonly rules: Rules,
+  pub readonly turn: Player,
+  towers: [Tower; 64],
+  top_owners: [Squares; 2],
+  hands: [u32; 2],
+  captives: [u32; 2],
+}
+
+// Starts a game with an empty board, all the pieces in hand, and white to move.
+pub fn Game.new(rules: Rules) -> Game {
+  Game {
+    rules,
+    turn: :white,
+    towers: [Tower.empty(); 64],
+    top_owners: [0; 2],
+    hands: [rules.pieces; 2],
+    captives: [0; 2],
+  }
+}
+
+// A square that isn't on the board has an empty tower.
+pub inline fn Game.tower(self, square: Square) -> Tower { @towers[square] }
+
+// Returns the squares where the player's piece is on top.
+pub inline fn Game.tops(self, player: Player) -> Squares { @top_owners[Int(player)] }
+
+pub inline fn Game.empty_squares(self) -> Squares {
+  @rules.board.squares & ~(@tops(:white) | @tops(:black))
+}
+
+pub inline fn Game.in_hand(self, player: Player) -> Int { @hands[Int(player)] }
+
+// Returns how many of the player's own pieces have been captured.
+pub inline fn Game.captured(self, player: Player) -> Int { @captives[Int(player)] }
+
+// Counts the player's pieces in all the towers, buried or not.
+pub fn Game.on_board(self, player: Player) -> Int { @towers.sum(each => each.count(player)) }
+
+// Changes a tower and its bit in both bitboards. It has no branch, since tops are hard to predict.
+inline fn Game.set_tower(edit self, square: Square, stack: Tower) {
+  occupied = u64(Int(not stack.is_empty()))
+  black = stack.word & occupied
+  others = ~board.only(square)
+  @towers[square] = stack
+  @top_owners[0] = (@top_owners[0] & others) | ((occupied ^ black) << square)
+  @top_owners[1] = (@top_owners[1] & others) | (black << square)
+}
