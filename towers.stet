@@ -8,16 +8,17 @@ import ./engine/move
 import ./engine/rules
 import ./engine/tower
 
-pub type Height = tower.Height
-
 pub type Rules = rules.Rules
 pub type CarryLimit = rules.CarryLimit
 pub type HeightLimit = rules.HeightLimit
 pub type Overflow = rules.Overflow
 
 pub type Game = game.Game
+pub type IllegalMove = game.IllegalMove
+pub type Undo = game.Undo
 pub type SetupError = game.SetupError
 
+pub type Height = tower.Height
 pub type Player = tower.Player
 pub type Tower = tower.Tower
 

@@ -1,9 +1,11 @@
 // A game in progress. It's one plain value with no heap memory, so it's cheap to copy.
-part diagram
+part diagram, play
 
 import ./board { Square, Squares }
+import ./drops
+import ./move { Move }
 import ./rules { Rules }
-import ./tower { Player, Tower }
+import ./tower { Height, Player, Tower }
 
 // The arrays of two have white's entry and then black's.
 pub type Game {
@@ -13,18 +15,23 @@ pub type Game {
   top_owners: [Squares; 2],
   hands: [u32; 2],
   captives: [u32; 2],
+  history: u64,  // A hash of the start and the moves since, which an Undo has to match.
 }
 
 // Starts a game with an empty board, all the pieces in hand, and white to move.
 pub fn Game.new(rules: Rules) -> Game {
-  Game {
+  var game = Game {
     rules,
     turn: :white,
     towers: [Tower.empty(); 64],
     top_owners: [0; 2],
     hands: [rules.pieces; 2],
     captives: [0; 2],
+    history: 0,
   }
+
+  game.restart_history()
+  game
 }
 
 // A square that isn't on the board has an empty tower.
@@ -44,6 +51,11 @@ pub inline fn Game.captured(self, player: Player) -> Int { @captives[Int(player)
 
 // Counts the player's pieces in all the towers, buried or not.
 pub fn Game.on_board(self, player: Player) -> Int { @towers.sum(each => each.count(player)) }
+
+// Whether two games are alike in every way but the moves that led there.
+pub fn Game.is_same_position(self, other: Game) -> Bool {
+  self == Game { ..other, history: @history }
+}
 
 // Changes a tower and its bit in both bitboards. It has no branch, since tops are hard to predict.
 inline fn Game.set_tower(edit self, square: Square, stack: Tower) {

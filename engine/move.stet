@@ -4,7 +4,7 @@ import ./drops { DropMask }
 
 // From the top bit down, the code has 6 bits of square, 2 of direction and a drop mask. A placement
 // has only its square, so no move has two codes.
-pub type Move { code: u16 }
+pub type Move { pub readonly code: u16 }
 
 pub Move is Equal
 
