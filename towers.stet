@@ -15,6 +15,7 @@ pub type Overflow = rules.Overflow
 
 pub type Game = game.Game
 pub type IllegalMove = game.IllegalMove
+pub type Moves = game.Moves
 pub type Undo = game.Undo
 pub type SetupError = game.SetupError
 

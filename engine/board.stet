@@ -110,6 +110,14 @@ pub inline fn only(square: Square) -> Squares { u64(1) << square }
 
 pub inline fn has(squares: Squares, square: Square) -> Bool { (squares >> square) & 1 == 1 }
 
+// Takes the lowest square out of a bitboard, if it has any.
+pub inline fn pop_square(edit squares: Squares) -> Square? {
+  if squares == 0 { return none }
+  lowest = squares.trailing_zeros()
+  squares &= squares - 1
+  lowest
+}
+
 // Columns and rows are counted from 0, at the bottom left.
 pub inline fn square_at(column: Int, row: Int) -> Square {
   require 0 <= column < max_side, 0 <= row < max_side

@@ -37,10 +37,11 @@ fn mask_rows() -> [MaskRow; max_carry + 1] {
   built
 }
 
-// Returns each way to drop up to `lift` pieces on up to `reach` squares.
-pub inline fn masks(lift: Lift, reach: Distance) -> [DropMask] {
-  rows[lift].masks[..rows[lift].counts[reach]]
-}
+// Returns how many ways there are to drop up to `lift` pieces on up to `reach` squares.
+pub inline fn mask_count(lift: Lift, reach: Distance) -> u8 { rows[lift].counts[reach] }
+
+// Returns one of those ways, for an index below `mask_count`.
+pub inline fn nth_mask(lift: Lift, index: u8) -> DropMask { rows[lift].masks[index] }
 
 // Returns the mask that leaves these numbers of pieces on one square after another. It's none if
 // there are no drops, if one is less than 1, or if they come to more than a mask can carry.

@@ -19,7 +19,8 @@ test "the table has each way to drop pieces once, for every lift and reach" {
   for lift in 0..=max_carry {
     for reach in 0..=max_distance {
       expected = plain_drops(lift, reach).filter(drops => not drops.is_empty())
-      expect masks(lift, reach).map(drops_of).sorted() == expected.sorted()
+      listed = List.filled_by(mask_count(lift, reach), index => drops_of(nth_mask(lift, u8(index))))
+      expect listed.sorted() == expected.sorted()
     }
   }
 }

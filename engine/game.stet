@@ -1,9 +1,9 @@
 // A game in progress. It's one plain value with no heap memory, so it's cheap to copy.
-part diagram, play
+part diagram, listing, play
 
-import ./board { Square, Squares }
-import ./drops
-import ./move { Move }
+import ./board { Board, Direction, Square, Squares }
+import ./drops { Lift }
+import ./move { Move, with_mask }
 import ./rules { Rules }
 import ./tower { Height, Player, Tower }
 

@@ -1,0 +1,84 @@
+// Random games of every kind, each set up both in the package and in the model.
+import random
+import towers { Board, Game, Move, Overflow, Player, Rules }
+import ./model { Action, Model, Spot }
+
+// Everything comes from the seed, so that large boards and limits are as likely as small ones.
+pub fn random_game(edit rng: random.Rng, max_side: Int) -> (Game, Model) {
+  columns = 1 + rng.below(max_side)
+  rows = 1 + rng.below(max_side)
+  var model = random_model(edit rng, columns, rows)
+
+  // The player who has more on the board is left with few pieces in hand, or none.
+  used = Player.all.map(player => on_board(model, player) + model.captured[player])
+  pieces = max(used[0], used[1]) + rng.below(4)
+  for index, player in Player.all { model.hands[player] = pieces - used[index] }
+
+  rules = Rules {
+    board: Board.parse(drawing(model, columns, rows, _ => ".")),
+    pieces: u32(pieces),
+    carry_limit: model.carry_limit,
+    height_limit: model.height_limit,
+    overflow: model.overflow,
+  }
+
+  captured = [u32(model.captured[:white]), u32(model.captured[:black])]
+  (Game.set_up(rules, drawing(model, columns, rows, letters), model.turn, captured), model)
+}
+
+fn random_model(edit rng: random.Rng, columns: Int, rows: Int) -> Model {
+  height_limit = [1, 2, 3, 5, 9, 63, 1 + rng.below(63)][rng.below(7)]
+  hole_chance = [0, 0, 20][rng.below(3)]
+  tower_chance = rng.below(101)
+
+  var stacks = Map<Spot, List<Player>>()
+  for row in 0..rows {
+    for column in 0..columns {
+      if rng.below(100) < hole_chance { continue }
+      height = if rng.below(100) < tower_chance { 1 + rng.below(2 * height_limit) } else { 0 }
+      stacks[(column, row)] =
+        List.filled_by(min(height, height_limit), _ => Player.all[rng.below(2)])
+    }
+  }
+
+  if stacks.is_empty() { stacks[(0, 0)] = [] }
+  Model {
+    carry_limit: 1 + rng.below(8),
+    height_limit,
+    overflow: Overflow.all[rng.below(2)],
+    stacks,
+    hands: Map(),
+    captured: Map.of(Player.all, player => (player, rng.below(2))),
+    turn: Player.all[rng.below(2)],
+  }
+}
+
+fn on_board(model: Model, player: Player) -> Int {
+  model.stacks.values().sum(stack => stack.count(owner => owner == player))
+}
+
+fn letters(stack: [Player]) -> Text {
+  if stack.is_empty() { "." } else { stack.map(owner => owner.name[..1]).join("") }
+}
+
+fn drawing(model: Model, columns: Int, rows: Int, cell: fn([Player]) -> Text) -> Text {
+  var text = ""
+  for row in reverse 0..rows {
+    for column in 0..columns {
+      text.add(if model.stacks.get((column, row)) is some(stack) { "{cell(stack)} " } else { "# " })
+    }
+
+    text.add("\n")
+  }
+
+  text
+}
+
+pub fn move_for(action: Action) -> Move {
+  match action {
+    :place((column, row)) => Move.place(towers.square_at(column, row))
+    :spread((column, row), direction, drops) => {
+      Move.spread(towers.square_at(column, row), direction, drops) else panic("{drops} is a spread")
+    }
+  }
+}
