@@ -12,6 +12,8 @@ pub type Rules = rules.Rules
 pub type CarryLimit = rules.CarryLimit
 pub type HeightLimit = rules.HeightLimit
 pub type Overflow = rules.Overflow
+pub type Goal = rules.Goal
+pub type CaptureTarget = rules.CaptureTarget
 
 pub type Game = game.Game
 pub type IllegalMove = game.IllegalMove

@@ -22,6 +22,7 @@ pub type Board {
   pub readonly columns: Side,
   pub readonly rows: Side,
   pub readonly squares: Squares,
+  pub readonly with_a_neighbor: Squares,  // A tower anywhere else can never move.
   reaches: [[Reach; 4]; 64],
 }
 
@@ -79,14 +80,16 @@ pub fn cells_of(drawing: Str) -> List<List<Str>> {
 }
 
 fn board_of(columns: Side, rows: Side, squares: Squares) -> Board {
-  var reaches: [[Reach; 4]; 64] = [[0; 4]; 64]
+  var reaches: [[Reach; 4]; 64] = [[0; 4]; 64], with_a_neighbor: Squares = 0
   for square in 0..64 {
     for direction in Direction.all {
       reaches[square][Int(direction)] = measure_reach(squares, square, direction)
     }
+
+    if reaches[square].any(reach => reach > 0) { with_a_neighbor |= squares & only(square) }
   }
 
-  Board { columns, rows, squares, reaches }
+  Board { columns, rows, squares, with_a_neighbor, reaches }
 }
 
 fn measure_reach(squares: Squares, from: Square, direction: Direction) -> Reach {

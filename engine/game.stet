@@ -1,9 +1,10 @@
 // A game in progress. It's one plain value with no heap memory, so it's cheap to copy.
-part diagram, listing, play
+part diagram, listing, outcome, play
 
 import ./board { Board, Direction, Square, Squares }
 import ./drops { Lift }
 import ./move { Move, with_mask }
+import ./road
 import ./rules { Rules }
 import ./tower { Height, Player, Tower }
 
@@ -15,6 +16,7 @@ pub type Game {
   top_owners: [Squares; 2],
   hands: [u32; 2],
   captives: [u32; 2],
+  goal_winner: Player?,
   history: u64,  // A hash of the start and the moves since, which an Undo has to match.
 }
 
@@ -27,6 +29,7 @@ pub fn Game.new(rules: Rules) -> Game {
     top_owners: [0; 2],
     hands: [rules.pieces; 2],
     captives: [0; 2],
+    goal_winner: none,
     history: 0,
   }
 

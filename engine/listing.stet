@@ -69,11 +69,13 @@ pub fn Game.move_count(self) -> Int {
 
 // Where the player to move can place a piece.
 inline fn Game.placements(self) -> Squares {
-  if @in_hand(@turn) > 0 { @empty_squares() } else { 0 }
+  if @in_hand(@turn) > 0 and @goal_winner is none { @empty_squares() } else { 0 }
 }
 
 // The towers that the player to move can spread from.
-inline fn Game.sources(self) -> Squares { @tops(@turn) }
+inline fn Game.sources(self) -> Squares {
+  if @goal_winner is none { @tops(@turn) } else { 0 }
+}
 
 // The most pieces that can be lifted from a square.
 inline fn Game.lift(self, square: Square) -> Lift {

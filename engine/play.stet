@@ -2,6 +2,7 @@
 part of game
 
 pub type IllegalMove =
+  | game_is_over
   | off_board
   | hand_is_empty
   | square_is_taken
@@ -12,6 +13,7 @@ pub type IllegalMove =
 pub IllegalMove is Shown {
   fn text(self) -> Text {
     match self {
+      :game_is_over => "a player has already reached the goal"
       :off_board => "that goes over an edge or into a hole"
       :hand_is_empty => "the player has no pieces in hand"
       :square_is_taken => "a piece can only be placed on an empty square"
@@ -35,6 +37,7 @@ pub type Undo {
 // Says why the player to move can't make this move, or returns none if it's legal.
 pub inline fn Game.refusal(self, move: Move) -> IllegalMove? {
   square = move.square()
+  if @goal_winner is not none { return :game_is_over }
   if not @rules.board.has(square) { return :off_board }
   if move.is_placement() {
     if @in_hand(@turn) == 0 { return :hand_is_empty }
@@ -68,6 +71,7 @@ pub inline fn Game.unmake(edit self, undo: Undo) {
   @top_owners = undo.top_owners
   @hands = undo.hands
   @captives = undo.captives
+  @goal_winner = none
   @history = undo.history
   @turn = @turn.opponent()
 }
@@ -96,6 +100,7 @@ inline fn Game.make_legal(edit self, move: Move) -> Undo {
 
   @history = mix(@history, move.code)
   @turn = @turn.opponent()
+  @goal_winner = @find_goal_winner()
   undo
 }
 

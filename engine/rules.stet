@@ -10,10 +10,18 @@ pub type HeightLimit = Int where 1 <= it <= max_height
 // the game, or go back to their owners' hands.
 pub type Overflow = captured | returned
 
+pub type CaptureTarget = Int where it >= 1
+
+// A player who has no legal move always loses, and with `last_move` that's the only way to end. A
+// road is a chain of a player's tops between opposite sides of the board. With `captures`, a player
+// wins once the opponent has lost that many pieces, which never happens if overflow is returned.
+pub type Goal = last_move | road | captures(CaptureTarget)
+
 pub data Rules {
   board: Board,
   pieces: u32,  // Each player starts with this many.
   carry_limit: CarryLimit,
   height_limit: HeightLimit,
   overflow: Overflow,
+  goal: Goal = :last_move,
 }

@@ -5,7 +5,7 @@ import ./model { Model }
 import ./variants { move_for, random_game }
 
 fn expect_same_position(game: Game, model: Model) {
-  expect game.turn == model.turn
+  expect game.turn == model.turn and game.winner() == model.winner()
   for square in 0..64 {
     stack = model.stacks.get((square % 8, square / 8)) else []
     tower = game.tower(square)

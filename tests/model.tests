@@ -1,6 +1,6 @@
 // The game as SPEC.md and NOTES.md word it, with a list for each tower. It shares only names and
 // settings with the package, and calls none of its code.
-import towers { Direction, Overflow, Player }
+import towers { Direction, Goal, Overflow, Player }
 
 // A column and a row.
 pub type Spot = (Int, Int)
@@ -8,6 +8,9 @@ pub type Spot = (Int, Int)
 pub type Action = place(Spot) | spread(Spot, Direction, List<Int>)
 
 pub data Model {
+  columns: Int,
+  rows: Int,
+  goal: Goal,
   carry_limit: Int,
   height_limit: Int,
   overflow: Overflow,
@@ -47,6 +50,7 @@ fn Model.ways_to_drop(self, spot: Spot, direction: Direction, carried: Int) -> L
 
 pub fn Model.actions(self) -> List<Action> {
   var actions = List<Action>()
+  if @has_goal(:white) or @has_goal(:black) { return actions }
   for spot, stack in @stacks {
     if stack.is_empty() and @hands[@turn] > 0 { actions.push(:place(spot)) }
     if stack.last() != @turn { continue }
@@ -90,4 +94,34 @@ fn Model.drop_piece(edit self, spot: Spot, piece: Player) {
     :captured => @captured[owner] += 1
     :returned => @hands[owner] += 1
   }
+}
+
+pub fn Model.winner(self) -> Player? {
+  if @has_goal(other(@turn)) { return other(@turn) }
+  if @has_goal(@turn) { return @turn }
+  if @actions().is_empty() { other(@turn) } else { none }
+}
+
+fn Model.has_goal(self, player: Player) -> Bool {
+  match @goal {
+    :last_move => false
+    :road => @spans(player, @columns, spot => spot.0) or @spans(player, @rows, spot => spot.1)
+    :captures(target) => @captured[other(player)] >= target
+  }
+}
+
+// Whether the player's tops lead from coordinate 0 to a different, last one.
+fn Model.spans(self, player: Player, size: Int, coordinate: fn(Spot) -> Int) -> Bool {
+  tops = @stacks.keys().filter(spot => @stacks[spot].last() == player)
+  var found = tops.filter(spot => coordinate(spot) == 0), at = 0
+  while at < found.size {
+    for direction in Direction.all {
+      next = neighbor(found[at], direction)
+      if tops.has(next) and not found.has(next) { found.push(next) }
+    }
+
+    at += 1
+  }
+
+  size > 1 and found.any(spot => coordinate(spot) == size - 1)
 }

@@ -1,13 +1,11 @@
 // Random games of every kind, each set up both in the package and in the model.
 import random
-import towers { Board, Game, Move, Overflow, Player, Rules }
+import towers { Board, Game, Goal, Move, Overflow, Player, Rules }
 import ./model { Action, Model, Spot }
 
 // Everything comes from the seed, so that large boards and limits are as likely as small ones.
 pub fn random_game(edit rng: random.Rng, max_side: Int) -> (Game, Model) {
-  columns = 1 + rng.below(max_side)
-  rows = 1 + rng.below(max_side)
-  var model = random_model(edit rng, columns, rows)
+  var model = random_model(edit rng, 1 + rng.below(max_side), 1 + rng.below(max_side))
 
   // The player who has more on the board is left with few pieces in hand, or none.
   used = Player.all.map(player => on_board(model, player) + model.captured[player])
@@ -15,15 +13,16 @@ pub fn random_game(edit rng: random.Rng, max_side: Int) -> (Game, Model) {
   for index, player in Player.all { model.hands[player] = pieces - used[index] }
 
   rules = Rules {
-    board: Board.parse(drawing(model, columns, rows, _ => ".")),
+    board: Board.parse(drawing(model, _ => ".")),
     pieces: u32(pieces),
     carry_limit: model.carry_limit,
     height_limit: model.height_limit,
     overflow: model.overflow,
+    goal: model.goal,
   }
 
   captured = [u32(model.captured[:white]), u32(model.captured[:black])]
-  (Game.set_up(rules, drawing(model, columns, rows, letters), model.turn, captured), model)
+  (Game.set_up(rules, drawing(model, letters), model.turn, captured), model)
 }
 
 fn random_model(edit rng: random.Rng, columns: Int, rows: Int) -> Model {
@@ -42,7 +41,11 @@ fn random_model(edit rng: random.Rng, columns: Int, rows: Int) -> Model {
   }
 
   if stacks.is_empty() { stacks[(0, 0)] = [] }
+  goals: List<Goal> = [:last_move, :road, :road, :captures(2 + rng.below(4))]
   Model {
+    columns,
+    rows,
+    goal: goals[rng.below(4)],
     carry_limit: 1 + rng.below(8),
     height_limit,
     overflow: Overflow.all[rng.below(2)],
@@ -61,10 +64,10 @@ fn letters(stack: [Player]) -> Text {
   if stack.is_empty() { "." } else { stack.map(owner => owner.name[..1]).join("") }
 }
 
-fn drawing(model: Model, columns: Int, rows: Int, cell: fn([Player]) -> Text) -> Text {
+fn drawing(model: Model, cell: fn([Player]) -> Text) -> Text {
   var text = ""
-  for row in reverse 0..rows {
-    for column in 0..columns {
+  for row in reverse 0..model.rows {
+    for column in 0..model.columns {
       text.add(if model.stacks.get((column, row)) is some(stack) { "{cell(stack)} " } else { "# " })
     }
 
