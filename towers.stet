@@ -17,6 +17,7 @@ pub type CaptureTarget = rules.CaptureTarget
 
 pub type Game = game.Game
 pub type IllegalMove = game.IllegalMove
+pub type ForcedWin = game.ForcedWin
 pub type Moves = game.Moves
 pub type Undo = game.Undo
 pub type SetupError = game.SetupError

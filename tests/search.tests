@@ -1,0 +1,67 @@
+import random
+import towers { Board, Game, Player, Rules }
+import ./helpers { row_rules }
+import ./model { Model }
+import ./variants { move_for, random_game }
+
+const roads = Rules { ..row_rules(3), board: Board.rectangle(3, 3), goal: :road }
+
+fn line_of(game: Game, max_plies: u8) -> Text? {
+  (try game.winning_line(max_plies)).map(move => move.text()).join(" ")
+}
+
+test "a buried piece can be part of a win" {
+  expect line_of(Game.set_up(roads, ". . .\nwww b b\n. . ."), 5) == "2a2>11"
+  expect line_of(Game.set_up(roads, ". . .\nwbw b b\n. . ."), 1) is none
+}
+
+test "a win can come from leaving the opponent only moves that lose" {
+  rules = Rules { ..row_rules(3), pieces: 3, height_limit: 2, goal: :captures(2) }
+  game = Game.set_up(rules, "wb . w", turn: :black, captured: [1, 1])
+  expect game.forced_win(1) is none
+  expect line_of(game, 9) == "2a1> c1<"
+}
+
+test "there's no win in no moves, or in a game that's over" {
+  expect Game.set_up(roads, "w w .\n. . .\n. . .").forced_win(0) is none
+  expect Game.set_up(roads, "w w w\n. . .\n. . .", each(Player.all)).forced_win(255) is none
+}
+
+// The definition of a forced win, on the model.
+fn can_force(model: Model, attacker: Player, plies: Int) -> Bool {
+  if model.winner() is some(winner) { return winner == attacker }
+  if plies == 0 { return false }
+  if model.turn == attacker {
+    model.actions().any(action => can_force(model.after(action), attacker, plies - 1))
+  } else {
+    model.actions().all(action => can_force(model.after(action), attacker, plies - 1))
+  }
+}
+
+fn expect_same_win(game: Game, model: Model, max_plies: u8) {
+  quickest = List.filled_by(max_plies + 1, n => n).find_where(n => can_force(model, model.turn, n))
+  win = game.forced_win(max_plies) else {
+    expect quickest is none or model.winner() is not none
+    return
+  }
+
+  expect quickest == Int(win.plies)
+  action =
+    model.actions().first_where(each => move_for(each) == win.move) else panic("it's illegal")
+  expect can_force(model.after(action), model.turn, win.plies - 1)
+
+  line = game.winning_line(max_plies) else panic("there's a win")
+  var played = copy game
+  for move in line { _ = played.make(move) }
+  expect line.size == win.plies and played.winner() == game.turn
+}
+
+// Each setting is the longest side of the board, and a depth that the model can manage there.
+test "the search finds just the wins that the model can force" (seed: u64) {
+  set_time_limit(120s)
+  var rng = random.new(seed)
+  for (max_side, max_plies) in [(2, u8(6)), (3, 3), (4, 2), (6, 1)] {
+    (game, model) = random_game(edit rng, max_side)
+    expect_same_win(game, model, max_plies)
+  }
+}
