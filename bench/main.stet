@@ -1,0 +1,73 @@
+// Times the engine on a few kinds of game. The counts that it prints are the same on every run.
+import random
+import towers { Board, Game, Goal, Overflow, Rules }
+
+const positions_per_search = 200
+
+fn rules_for(side: towers.Side, pieces: u32, overflow: Overflow, goal: Goal) -> Rules {
+  board = Board.rectangle(side, side)
+  Rules { board, pieces, carry_limit: side, height_limit: side, overflow, goal }
+}
+
+// Makes and unmakes every sequence of moves up to a depth, and returns how many moves that took.
+fn walk(edit game: Game, depth: Int) -> Int {
+  claim never allocates
+
+  var made = 0
+  for move in game.moves() {
+    undo = game.make(move)
+
+    // allow(may-not-terminate): each call has a smaller depth, and the last is 1.
+    made += if depth > 1 { 1 + walk(edit game, depth - 1) } else { 1 }
+    game.unmake(undo)
+  }
+
+  made
+}
+
+// Plays random moves, and stops short of any that would end the game.
+fn middle_game(rules: Rules, plies: Int, edit rng: random.Rng) -> Game {
+  var game = Game.new(rules)
+  for _ in 0..plies {
+    undo = game.make(game.moves().get(rng.below(game.move_count())) else panic("it was counted"))
+    if game.winner() is not none { game.unmake(undo) }
+  }
+
+  game
+}
+
+fn time_walk(title: Str, position: Game, depth: Int) {
+  var game = copy position
+  start = Clock.monotonic()
+  made = walk(edit game, depth)
+  seconds = (Clock.monotonic() - start).float_seconds()
+  rate = (F64(made) / seconds / 1e6).to_fixed(0)
+  Console.print("{title}: {made.with_commas()} moves made and unmade, {rate} million a second")
+}
+
+fn time_search(title: Str, rules: Rules, opening_plies: Int, max_plies: u8) {
+  var rng = random.new(1)
+  games = List.filled_by(positions_per_search, _ => middle_game(rules, opening_plies, edit rng))
+  start = Clock.monotonic()
+  wins = games.filter_map(game => game.forced_win(max_plies))
+  mean = (Clock.monotonic() - start).float_seconds() * 1000.0 / F64(games.size)
+  found = "{wins.size} wins of {wins.sum(win => Int(win.plies))} plies in all"
+  Console.print("{title}, {max_plies} plies deep: {found}, {mean.to_fixed(2)} ms a position")
+}
+
+fn main() {
+  roads = rules_for(5, 21, :returned, :road)
+  captures = rules_for(4, 14, :captured, :captures(4))
+  last_move = rules_for(4, 7, :captured, :last_move)
+  largest = Rules { ..rules_for(8, 64 * 63, :captured, :last_move), height_limit: 63 }
+  full_row = "{"wb".repeat(31)}w {"bw".repeat(31)}b ".repeat(4)
+
+  var rng = random.new(1)
+  time_walk("5x5 roads, from the start", Game.new(roads), 5)
+  time_walk("5x5 roads, in the middle", middle_game(roads, 60, edit rng), 4)
+  time_walk("8x8, every tower 63 high", Game.set_up(largest, "{full_row}\n".repeat(8)), 2)
+
+  time_search("5x5 roads", roads, 40, 5)
+  time_search("4x4 captures", captures, 40, 5)
+  time_search("4x4 last move", last_move, 40, 7)
+}
