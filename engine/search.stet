@@ -37,15 +37,27 @@ pub fn Game.winning_line(self, max_plies: u8) -> List<Move>? {
   line
 }
 
-type Search { game: Game, attacker: Player }
+type Search {
+  game: Game,
+  attacker: Player,
+
+  // The move that was last found to be good, for each number of plies left. Positions at one depth
+  // are much alike, so it's often good again.
+  killers: [Move?; 256] = [none; 256],
+}
 
 // Returns a move that gets the player to move what they want from the next `plies`. The attacker
 // wants to win in that time, and the defender only not to lose.
 fn Search.good_move(edit self, plies: u8) -> Move? {
   require plies > 0
 
+  killer = @killers[plies]
+  if killer is some(move) and @game.refusal(move) is none and @is_good(move, plies) { return move }
   for move in @game.moves() {
-    if @is_good(move, plies) { return move }
+    if move != killer and @is_good(move, plies) {
+      @killers[plies] = move
+      return move
+    }
   }
 
   none
