@@ -113,6 +113,26 @@ pub inline fn only(square: Square) -> Squares { u64(1) << square }
 
 pub inline fn has(squares: Squares, square: Square) -> Bool { (squares >> square) & 1 == 1 }
 
+// Returns the next `length` squares in a direction, which have to be within the board's reach.
+pub inline fn line(from: Square, direction: Direction, length: Int) -> Squares {
+  lines_from_a1[Int(direction)][length].rotate_left(from)
+}
+
+// These wrap around the word when they go down or left, and rotating brings them back.
+const lines_from_a1 = wrapped_lines()
+
+fn wrapped_lines() -> [[Squares; max_side]; 4] {
+  var lines = [[u64(0); max_side]; 4]
+  for direction in Direction.all {
+    edit by_length = lines[Int(direction)]
+    for length in 1..max_side {
+      by_length[length] = by_length[length - 1] | only((length * direction.step).floor_mod(64))
+    }
+  }
+
+  lines
+}
+
 // Takes the lowest square out of a bitboard, if it has any.
 pub inline fn pop_square(edit squares: Squares) -> Square? {
   if squares == 0 { return none }

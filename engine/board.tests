@@ -36,3 +36,16 @@ test "a square's name reads back" {
 
 expect square_name(square_at(2, 4)) == "c5"
 expect parse_square(each("", "a", "i1", "a0", "a9", "a11", "é")) is none
+
+test "a line has the squares that are stepped on" {
+  board = Board.rectangle(8, 8)
+  for from in 0..64 {
+    for direction in Direction.all {
+      var stepped_on: Squares = 0
+      for length in 0..=board.reach(from, direction) {
+        if length > 0 { stepped_on |= only(from + length * direction.step) }
+        expect line(from, direction, length) == stepped_on
+      }
+    }
+  }
+}

@@ -1,5 +1,5 @@
 // A game in progress. It's one plain value with no heap memory, so it's cheap to copy.
-part diagram, listing, outcome, play, search
+part diagram, finishing, listing, outcome, play, search
 
 import ./board { Board, Direction, Square, Squares }
 import ./drops { Lift }

@@ -5,25 +5,58 @@ const bottom_row: Squares = 0xff
 const left_column: Squares = 0x0101_0101_0101_0101
 const right_column: Squares = left_column << 7
 
-// A board that's one square across has no opposite side in that direction, or any one piece would
-// be a road.
-pub inline fn exists(board: Board, squares: Squares) -> Bool {
-  (board.rows > 1 and joins(squares, bottom_row, bottom_row << (8 * (board.rows - 1))))
-    or (board.columns > 1 and joins(squares, left_column, left_column << (board.columns - 1)))
+// Two sets of squares that face each other across the board.
+type Ends { near: Squares, far: Squares }
+
+// A board that's one square across has no far side that way, or any one piece would be a road.
+inline fn sides(board: Board) -> (Ends, Ends) {
+  top = if board.rows > 1 { bottom_row << (8 * (board.rows - 1)) } else { 0 }
+  right = if board.columns > 1 { left_column << (board.columns - 1) } else { 0 }
+  (Ends { near: bottom_row, far: top }, Ends { near: left_column, far: right })
 }
 
-// Floods outward from one side until it meets the other or stops growing.
-inline fn joins(squares: Squares, near: Squares, far: Squares) -> Bool {
-  if squares & far == 0 { return false }
+pub inline fn exists(board: Board, squares: Squares) -> Bool {
+  (upward, across) = sides(board)
+  upward.are_joined_by(squares) or across.are_joined_by(squares)
+}
 
-  var reached = squares & near
-  while reached & far == 0 {
+inline fn Ends.are_joined_by(self, squares: Squares) -> Bool {
+  squares & @far != 0 and connected(@near, squares) & @far != 0
+}
+
+// The squares that would extend a player's chains from each side of the board.
+pub type Gaps { upward: Ends, across: Ends }
+
+pub inline fn gaps(board: Board, squares: Squares) -> Gaps {
+  (upward, across) = sides(board)
+  Gaps { upward: upward.extended_by(squares), across: across.extended_by(squares) }
+}
+
+inline fn Ends.extended_by(self, squares: Squares) -> Ends {
+  Ends {
+    near: @near | with_neighbors(connected(@near, squares)),
+    far: @far | with_neighbors(connected(@far, squares)),
+  }
+}
+
+// Where there was no road, a new one's first new square extends the chains from one side, and its
+// last extends those from the other.
+pub inline fn Gaps.could_be_closed_by(self, added: Squares) -> Bool {
+  @upward.are_touched_by(added) | @across.are_touched_by(added)
+}
+
+inline fn Ends.are_touched_by(self, squares: Squares) -> Bool {
+  (squares & @near != 0) & (squares & @far != 0)
+}
+
+// Returns those of the squares that a chain of them joins to a side.
+inline fn connected(side: Squares, squares: Squares) -> Squares {
+  var reached = squares & side
+  loop {
     grown = with_neighbors(reached) & squares
-    if grown == reached { return false }
+    if grown == reached { return reached }
     reached = grown
   }
-
-  true
 }
 
 // The masks stop a step to the left or the right from wrapping around to another row.

@@ -51,6 +51,11 @@ type Search {
 fn Search.good_move(edit self, plies: u8) -> Move? {
   require plies > 0
 
+  if @game.turn == @attacker {
+    if @game.winning_move() is some(move) { return move }
+    if plies == 1 { return none }
+  }
+
   killer = @killers[plies]
   if killer is some(move) and @game.refusal(move) is none and @is_good(move, plies) { return move }
   for move in @game.moves() {

@@ -65,3 +65,36 @@ test "the search finds just the wins that the model can force" (seed: u64) {
     expect_same_win(game, model, max_plies)
   }
 }
+
+// Tries every move, with none of the search's shortcuts. It's far quicker than the model.
+fn plain_win(edit game: Game, attacker: Player, plies: Int) -> Bool {
+  if game.winner() is some(winner) { return winner == attacker }
+  if plies == 0 { return false }
+
+  is_attacking = game.turn == attacker
+  for move in game.moves() {
+    undo = game.make(move)
+    wins = plain_win(edit game, attacker, plies - 1)
+    game.unmake(undo)
+    if wins == is_attacking { return wins }
+  }
+
+  not is_attacking
+}
+
+test "the shortcuts lose no win, at any point in a game" (seed: u64) {
+  set_time_limit(120s)
+  var rng = random.new(seed)
+  for (max_side, max_plies) in [(3, u8(4)), (4, 3), (8, 1)] {
+    var (game, _) = random_game(edit rng, max_side)
+    for _ in 0..10 {
+      if game.winner() is not none { break }
+      attacker = game.turn
+      win = game.forced_win(max_plies)
+      if win is some(found) { expect plain_win(edit game, attacker, found.plies) }
+      too_few = if win is some(found) { found.plies - 1 } else { max_plies }
+      expect not plain_win(edit game, attacker, too_few)
+      _ = game.make(game.moves().get(rng.below(game.move_count())) else panic("it was counted"))
+    }
+  }
+}
