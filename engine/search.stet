@@ -51,6 +51,7 @@ type Search {
 fn Search.good_move(edit self, plies: u8) -> Move? {
   require plies > 0
 
+  // A win at once is cheap to look for, and it's all that the attacker can use a last ply for.
   if @game.turn == @attacker {
     if @game.winning_move() is some(move) { return move }
     if plies == 1 { return none }
@@ -69,13 +70,13 @@ fn Search.good_move(edit self, plies: u8) -> Move? {
 }
 
 inline fn Search.is_good(edit self, move: Move, plies: u8) -> Bool {
-  require plies > 0
+  require plies > 1 or (plies == 1 and @game.turn != @attacker)
 
   mover = @game.turn
   undo = @game.make_legal(move)
   is_good = match @game.winner() {
     some(winner) => winner == mover
-    none if plies == 1 => mover != @attacker
+    none if plies == 1 => true  // The defender has lasted.
     // allow(may-not-terminate): each call has one ply fewer, so there are at most 255.
     none => @good_move(plies - 1) is none
   }
