@@ -69,3 +69,15 @@ inline fn Game.set_tower(edit self, square: Square, stack: Tower) {
   @top_owners[0] = (@top_owners[0] & others) | ((occupied ^ black) << square)
   @top_owners[1] = (@top_owners[1] & others) | (black << square)
 }
+
+// No piece has been made or lost, no tower is too tall or off the board, and the bitboards match.
+spec fn Game.is_sound(self) -> Bool {
+  (every player in Player.all {
+    @on_board(player) + @in_hand(player) + @captured(player) == @rules.pieces
+  })
+    and every square, stack in @towers {
+      stack.height() <= (if @rules.board.has(square) { @rules.height_limit } else { 0 })
+        and board.has(@tops(:white), square) == (stack.top() == :white)
+        and board.has(@tops(:black), square) == (stack.top() == :black)
+    }
+}

@@ -54,6 +54,9 @@ pub inline fn Game.refusal(self, move: Move) -> IllegalMove? {
 // Makes a move, and returns what `unmake` needs to take it back. An illegal move changes nothing.
 pub inline fn Game.make(edit self, move: Move) -> Undo fails IllegalMove {
   claim never allocates
+  claim fails == ((old self).refusal(move) is not none)
+  claim if fails { identical(self, old self) }
+  tested claim if (old self).is_sound() { @is_sound() }
 
   if @refusal(move) is some(reason) { fail reason }
   @make_legal(move)
