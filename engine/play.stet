@@ -142,9 +142,11 @@ inline fn Game.land(edit self, square: Square, source: Tower, count: Height) {
   @set_tower(square, base.with_top_of(source, count))
 }
 
-// Starts the history from the position and the limits, so that another game's Undo doesn't match.
+// Starts the history from the position and the rules that decide what a move does, so that another
+// game's Undo doesn't match.
 fn Game.restart_history(edit self) {
   @history = mix(@rules.board.squares, u64(@rules.height_limit))
+  @history = mix(@history, u64(Int(@rules.overflow)))
   @history = mix(@history, u64(Int(@turn)))
   for stack in @towers { @history = mix(@history, stack.word) }
   for count in @hands { @history = mix(@history, count) }

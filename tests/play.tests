@@ -74,3 +74,11 @@ test "two orders of moves can reach the same position" {
   _ = play(edit other, "a1")
   expect game.is_same_position(other)
 }
+
+test "an Undo doesn't fit a game whose overflow went elsewhere" {
+  rules = Rules { ..row_rules(3), height_limit: 1 }
+  var game = Game.set_up(rules, "w b .")
+  var other = Game.set_up(Rules { ..rules, overflow: :returned }, "w b .")
+  _ = play(edit game, "a1>")
+  expect not game.is_latest(play(edit other, "a1>"))
+}
