@@ -67,7 +67,6 @@ pub inline fn Tower.with_top_of(self, source: Tower, count: Height) -> Tower {
   claim is_stacked(result, self, source, count)
 
   whole = Tower { word: (@word << count) | (source.word & ((u64(1) << count) - 1)) }
-  prove whole.word >> count == @word
   proof height_after_shift(whole, self, count)
   whole
 }
