@@ -47,6 +47,32 @@ test "a game agrees with the model at each move, and unwinds exactly" (seed: u64
   }
 }
 
+fn listing_order(move: Move) -> (Bool, Int, Int, Int, u8) {
+  (not move.is_placement(), move.square(), Int(move.direction()), move.distance(), move.drop_mask())
+}
+
+// A caller's seeded games depend on this order.
+test "moves are listed in a fixed order, and can be counted or picked from any point" (seed: u64) {
+  var rng = random.new(seed)
+  (game, model) = random_game(edit rng, 8)
+  expected = model.actions().map(move_for).sorted_by(listing_order)
+  expect game.moves().list() == expected
+
+  var rest = game.moves(), taken = 0
+  for _ in 0..6 {
+    left = expected[min(taken, expected.size)..]
+    expect (copy rest).count() == left.size
+    for index in [-1, 0, 1, rng.below(left.size + 1), left.size - 1, left.size, Int.max_value()] {
+      expect (copy rest).get(index) == left.get(index)
+    }
+
+    for _ in 0..1 + rng.below(1 + left.size / 2) {
+      expect rest.next() == expected.get(taken)
+      taken += 1
+    }
+  }
+}
+
 test "every listed move can be made and unmade while the list is being read" (seed: u64) {
   var rng = random.new(seed)
   (start, _) = random_game(edit rng, 6)

@@ -2,6 +2,7 @@ import random
 import towers { Board, Game, Player, Rules }
 import ./helpers { row_rules }
 import ./model { Model }
+import ./plain_search { plain_forced_win, plain_winning_line }
 import ./variants { move_for, random_game }
 
 const roads = Rules { ..row_rules(3), board: Board.rectangle(3, 3), goal: :road }
@@ -96,5 +97,15 @@ test "the shortcuts lose no win, at any point in a game" (seed: u64) {
       expect not plain_win(edit game, attacker, too_few)
       _ = game.make(game.moves().get(rng.below(game.move_count())) else panic("it was counted"))
     }
+  }
+}
+
+test "the search picks the plain search's move and line" (seed: u64) {
+  set_time_limit(120s)
+  var rng = random.new(seed)
+  for (max_side, max_plies) in [(2, u8(7)), (3, 4), (4, 3), (8, 1)] {
+    (game, _) = random_game(edit rng, max_side)
+    expect game.forced_win(max_plies) == plain_forced_win(game, max_plies)
+    expect game.winning_line(max_plies) == plain_winning_line(game, max_plies)
   }
 }
