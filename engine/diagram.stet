@@ -45,7 +45,6 @@ pub fn Game.set_up(
     game.hands[Int(player)] = u32.of(left) else fail :too_many_pieces(player)
   }
 
-  game.goal_winner = game.find_goal_winner()
   game.restart_history()
   game
 }

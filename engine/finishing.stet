@@ -12,10 +12,9 @@ type Chances {
 
 inline fn Game.chances(self) -> Chances {
   opponent = @turn.opponent()
-  placements = if @in_hand(opponent) > 0 { @empty_squares() } else { 0 }
   Chances {
-    escapes: placements | (@tops(opponent) & @rules.board.with_a_neighbor),
-    gaps: if @rules.goal is :road { road.gaps(@rules.board, @tops(@turn)) } else { none },
+    escapes: @placements(opponent) | @sources(opponent),
+    gaps: if @rules.goal is :road { @sides.gaps(@tops(@turn)) } else { none },
     captures_needed: if @rules.goal is :captures(target) {
       target - @captured(opponent)
     } else {
@@ -35,7 +34,7 @@ inline fn Chances.allow(self, landing: Squares, lift: Lift) -> Bool {
 // It leaves the game as it was.
 fn Game.winning_move(edit self) -> Move? {
   chances = @chances()
-  var placements = @placements(), sources = @sources()
+  var (placements, sources) = @starts()
   while board.pop_square(edit placements) is some(square) {
     move = Move.place(square)
     if chances.allow(board.only(square), 0) and @wins_at_once(move) { return move }

@@ -16,7 +16,11 @@ pub type Game {
   top_owners: [Squares; 2],
   hands: [u32; 2],
   captives: [u32; 2],
-  goal_winner: Player?,
+  sides: road.Sides,
+
+  // A move was taken back from here, so nobody has reached the goal. Otherwise that's worked out
+  // when it's asked for, and a move that's only tried never pays for finding a road.
+  is_known_open: Bool,
   history: u64,  // A hash of the start and the moves since, which an Undo has to match.
 }
 
@@ -29,7 +33,8 @@ pub fn Game.new(rules: Rules) -> Game {
     top_owners: [0; 2],
     hands: [rules.pieces; 2],
     captives: [0; 2],
-    goal_winner: none,
+    sides: road.sides_of(rules.board),
+    is_known_open: false,
     history: 0,
   }
 
@@ -57,7 +62,7 @@ pub fn Game.on_board(self, player: Player) -> Int { @towers.sum(each => each.cou
 
 // Whether two games are alike in every way but the moves that led there.
 pub fn Game.is_same_position(self, other: Game) -> Bool {
-  self == Game { ..other, history: @history }
+  self == Game { ..other, history: @history, is_known_open: @is_known_open }
 }
 
 // Changes a tower and its bit in both bitboards. It has no branch, since tops are hard to predict.

@@ -24,9 +24,10 @@ const last_direction = 3
 pub inline fn Game.moves(self) -> Moves {
   claim never allocates
 
-  var lifts = [u8(0); 64], rest = @sources()
+  (placements, sources) = @starts()
+  var lifts = [u8(0); 64], rest = sources
   while board.pop_square(edit rest) is some(square) { lifts[square] = u8(@lift(square)) }
-  Moves { board: @rules.board, lifts, placements: @placements(), sources: @sources() }
+  Moves { board: @rules.board, lifts, placements, sources }
 }
 
 pub Moves is Iterator {
@@ -56,7 +57,8 @@ pub Moves is Iterator {
 pub fn Game.move_count(self) -> Int {
   claim never allocates
 
-  var count = @placements().count_ones(), rest = @sources()
+  (placements, sources) = @starts()
+  var count = placements.count_ones(), rest = sources
   while board.pop_square(edit rest) is some(square) {
     lift = @lift(square)
     for direction in Direction.all {
@@ -67,14 +69,19 @@ pub fn Game.move_count(self) -> Int {
   count
 }
 
-// Where the player to move can place a piece.
-inline fn Game.placements(self) -> Squares {
-  if @in_hand(@turn) > 0 and @goal_winner is none { @empty_squares() } else { 0 }
+// The squares that the player to move can place a piece on, and those they can spread from.
+inline fn Game.starts(self) -> (Squares, Squares) {
+  if @goal_winner() is none { (@placements(@turn), @sources(@turn)) } else { (0, 0) }
 }
 
-// The towers that the player to move can spread from.
-inline fn Game.sources(self) -> Squares {
-  if @goal_winner is none { @tops(@turn) } else { 0 }
+// Where a player could place a piece, in a game that isn't over.
+inline fn Game.placements(self, player: Player) -> Squares {
+  if @in_hand(player) > 0 { @empty_squares() } else { 0 }
+}
+
+// The towers that a player could spread, in a game that isn't over.
+inline fn Game.sources(self, player: Player) -> Squares {
+  @tops(player) & @rules.board.with_a_neighbor
 }
 
 // The most pieces that can be lifted from a square.

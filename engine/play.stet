@@ -37,7 +37,7 @@ pub type Undo {
 // Says why the player to move can't make this move, or returns none if it's legal.
 pub inline fn Game.refusal(self, move: Move) -> IllegalMove? {
   square = move.square()
-  if @goal_winner is not none { return :game_is_over }
+  if @goal_winner() is not none { return :game_is_over }
   if not @rules.board.has(square) { return :off_board }
   if move.is_placement() {
     if @in_hand(@turn) == 0 { return :hand_is_empty }
@@ -74,7 +74,7 @@ pub inline fn Game.unmake(edit self, undo: Undo) {
   @top_owners = undo.top_owners
   @hands = undo.hands
   @captives = undo.captives
-  @goal_winner = none
+  @is_known_open = true
   @history = undo.history
   @turn = @turn.opponent()
 }
@@ -103,7 +103,7 @@ inline fn Game.make_legal(edit self, move: Move) -> Undo {
 
   @history = mix(@history, move.code)
   @turn = @turn.opponent()
-  @goal_winner = @find_goal_winner()
+  @is_known_open = false
   undo
 }
 

@@ -8,28 +8,60 @@ const right_column: Squares = left_column << 7
 // Two sets of squares that face each other across the board.
 type Ends { near: Squares, far: Squares }
 
-// A board that's one square across has no far side that way, or any one piece would be a road.
-inline fn sides(board: Board) -> (Ends, Ends) {
-  top = if board.rows > 1 { bottom_row << (8 * (board.rows - 1)) } else { 0 }
-  right = if board.columns > 1 { left_column << (board.columns - 1) } else { 0 }
-  (Ends { near: bottom_row, far: top }, Ends { near: left_column, far: right })
+pub type Sides {
+  upward: Ends,
+  across: Ends,
+  past_last_rise: Squares,  // The left column, from the top row up.
+  past_last_step: u8,       // The bottom row, from the right column on.
 }
 
-pub inline fn exists(board: Board, squares: Squares) -> Bool {
-  (upward, across) = sides(board)
-  upward.are_joined_by(squares) or across.are_joined_by(squares)
+// A board that's one square across has no far side that way, or any one piece would be a road.
+pub fn sides_of(board: Board) -> Sides {
+  top = if board.rows > 1 { bottom_row << (8 * (board.rows - 1)) } else { 0 }
+  right = if board.columns > 1 { left_column << (board.columns - 1) } else { 0 }
+  Sides {
+    upward: Ends { near: bottom_row, far: top },
+    across: Ends { near: left_column, far: right },
+    past_last_rise: if top == 0 { 0 } else { left_column <<% (8 * (board.rows - 1)) },
+    past_last_step: if right == 0 { 0 } else { u8(0xff) <<% (board.columns - 1) },
+  }
+}
+
+pub inline fn Sides.are_joined_by(self, squares: Squares) -> Bool {
+  (@rises_from_every_row(squares) and @upward.are_joined_by(squares))
+    or (@steps_from_every_column(squares) and @across.are_joined_by(squares))
+}
+
+// A test with no loop or branch, which every road passes and few other sets of squares do.
+pub inline fn Sides.might_be_joined_by(self, squares: Squares) -> Bool {
+  @rises_from_every_row(squares) | @steps_from_every_column(squares)
+}
+
+// A road from bottom to top has a square directly above another, between each row and the next.
+inline fn Sides.rises_from_every_row(self, squares: Squares) -> Bool {
+  rises = (squares & (squares >> 8)) | @past_last_rise
+
+  // Taking 1 from each row borrows only if one of them is empty.
+  (rises -% left_column) & ~rises & right_column == 0
+}
+
+inline fn Sides.steps_from_every_column(self, squares: Squares) -> Bool {
+  var steps = squares & (squares >> 1)
+  steps |= steps >> 32
+  steps |= steps >> 16
+  steps |= steps >> 8
+  u8.wrap(steps) | @past_last_step == 0xff
 }
 
 inline fn Ends.are_joined_by(self, squares: Squares) -> Bool {
-  squares & @far != 0 and connected(@near, squares) & @far != 0
+  connected(@near, squares) & @far != 0
 }
 
 // The squares that would extend a player's chains from each side of the board.
 pub type Gaps { upward: Ends, across: Ends }
 
-pub inline fn gaps(board: Board, squares: Squares) -> Gaps {
-  (upward, across) = sides(board)
-  Gaps { upward: upward.extended_by(squares), across: across.extended_by(squares) }
+pub inline fn Sides.gaps(self, squares: Squares) -> Gaps {
+  Gaps { upward: @upward.extended_by(squares), across: @across.extended_by(squares) }
 }
 
 inline fn Ends.extended_by(self, squares: Squares) -> Ends {
