@@ -18,17 +18,43 @@ pub table Direction | step: Int | symbol: Str {
   left              | -1        | "<"
 }
 
+// A square and a direction to go from it, as 4 * square + direction.
+pub type Ray = u8
+
+pub inline fn ray_from(square: Square, direction: Direction) -> Ray {
+  u8(4 * square + Int(direction))
+}
+
+pub inline fn start_of(ray: Ray) -> Square { ray >> 2 }
+
+// Returns the ray that starts one square further on, which means nothing past the board's reach.
+pub inline fn advance(ray: Ray) -> Ray { next_rays[ray] }
+
+const next_rays = advanced_rays()
+
+fn advanced_rays() -> [Ray; 256] {
+  var rays: [Ray; 256] = [0; 256]
+  for square in 0..64 {
+    for direction in Direction.all {
+      next = (square + direction.step).floor_mod(64)
+      rays[ray_from(square, direction)] = ray_from(next, direction)
+    }
+  }
+
+  rays
+}
+
 pub type Board {
   pub readonly columns: Side,
   pub readonly rows: Side,
   pub readonly squares: Squares,
   pub readonly with_a_neighbor: Squares,  // A tower anywhere else can never move.
-  reaches: [[Reach; 4]; 64],
+  internal reaches: [Reach; 256],         // One for each ray.
 }
 
 pub Board is Equal
 
-type Reach = u8 where it < max_side
+pub type Reach = u8 where it < max_side
 
 pub type BoardError = no_squares | too_large | uneven_rows | unknown_symbol(Text)
 
@@ -80,13 +106,13 @@ pub fn cells_of(drawing: Str) -> List<List<Str>> {
 }
 
 fn board_of(columns: Side, rows: Side, squares: Squares) -> Board {
-  var reaches: [[Reach; 4]; 64] = [[0; 4]; 64], with_a_neighbor: Squares = 0
+  var reaches: [Reach; 256] = [0; 256], with_a_neighbor: Squares = 0
   for square in 0..64 {
     for direction in Direction.all {
-      reaches[square][Int(direction)] = measure_reach(squares, square, direction)
+      reach = measure_reach(squares, square, direction)
+      reaches[ray_from(square, direction)] = reach
+      if reach > 0 { with_a_neighbor |= squares & only(square) }
     }
-
-    if reaches[square].any(reach => reach > 0) { with_a_neighbor |= squares & only(square) }
   }
 
   Board { columns, rows, squares, with_a_neighbor, reaches }
@@ -106,8 +132,10 @@ pub inline fn Board.has(self, square: Square) -> Bool { has(@squares, square) }
 
 // Returns how many squares there are in a line from this one, before an edge or a hole.
 pub inline fn Board.reach(self, from: Square, direction: Direction) -> Int {
-  @reaches[from][Int(direction)]
+  @reach_of(ray_from(from, direction))
 }
+
+internal inline fn Board.reach_of(self, ray: Ray) -> Int { @reaches[ray] }
 
 pub inline fn only(square: Square) -> Squares { u64(1) << square }
 

@@ -58,10 +58,19 @@ pub fn mask_of(drops: [Int]) -> DropMask? {
   mask
 }
 
+// Returns the mask for the drops after the first.
+pub inline fn without_first(mask: DropMask) -> DropMask {
+  require mask != 0
+
+  u8(u64(mask) >> (mask.trailing_zeros() + 1))
+}
+
 // Calls visit with the number of pieces that's left on each square, nearest first.
 pub inline fn each_drop(mask: DropMask, visit: fn(Lift)) {
-  var rest = u32(mask)
+  var rest = u64(mask)
   while rest != 0 {
+    invariant rest < 256
+
     count = rest.trailing_zeros() + 1
     visit(count)
     rest >>= count

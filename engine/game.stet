@@ -1,8 +1,8 @@
 // A game in progress. It's one plain value with no heap memory, so it's cheap to copy.
-part diagram, finishing, listing, outcome, play, search
+part diagram, finishing, listing, outcome, overflow, play, search
 
-import ./board { Board, Direction, Square, Squares }
-import ./drops { Lift }
+import ./board { Board, Direction, Ray, Square, Squares }
+import ./drops { DropMask, Lift }
 import ./move { Move, with_mask }
 import ./road
 import ./rules { Rules }
@@ -13,10 +13,12 @@ pub type Game {
   pub readonly rules: Rules,
   pub readonly turn: Player,
   towers: [Tower; 64],
-  top_owners: [Squares; 2],
+  empty: Squares,
+  white_tops: Squares,  // Black tops the board's other squares.
   hands: [u32; 2],
   captives: [u32; 2],
   sides: road.Sides,
+  room: Room,
 
   // A move was taken back from here, so nobody has reached the goal. Otherwise that's worked out
   // when it's asked for, and a move that's only tried never pays for finding a road.
@@ -30,10 +32,12 @@ pub fn Game.new(rules: Rules) -> Game {
     rules,
     turn: :white,
     towers: [Tower.empty(); 64],
-    top_owners: [0; 2],
+    empty: rules.board.squares,
+    white_tops: 0,
     hands: [rules.pieces; 2],
     captives: [0; 2],
     sides: road.sides_of(rules.board),
+    room: room_under(rules),
     is_known_open: false,
     history: 0,
   }
@@ -46,11 +50,11 @@ pub fn Game.new(rules: Rules) -> Game {
 pub inline fn Game.tower(self, square: Square) -> Tower { @towers[square] }
 
 // Returns the squares where the player's piece is on top.
-pub inline fn Game.tops(self, player: Player) -> Squares { @top_owners[Int(player)] }
-
-pub inline fn Game.empty_squares(self) -> Squares {
-  @rules.board.squares & ~(@tops(:white) | @tops(:black))
+pub inline fn Game.tops(self, player: Player) -> Squares {
+  @white_tops ^ ((@rules.board.squares ^ @empty) * u64(Int(player)))
 }
+
+pub inline fn Game.empty_squares(self) -> Squares { @empty }
 
 pub inline fn Game.in_hand(self, player: Player) -> Int { @hands[Int(player)] }
 
@@ -65,14 +69,12 @@ pub fn Game.is_same_position(self, other: Game) -> Bool {
   self == Game { ..other, history: @history, is_known_open: @is_known_open }
 }
 
-// Changes a tower and its bit in both bitboards. It has no branch, since tops are hard to predict.
+// Changes a tower and its bit in both bitboards.
 inline fn Game.set_tower(edit self, square: Square, stack: Tower) {
-  occupied = u64(Int(not stack.is_empty()))
-  black = stack.word & occupied
   others = ~board.only(square)
   @towers[square] = stack
-  @top_owners[0] = (@top_owners[0] & others) | ((occupied ^ black) << square)
-  @top_owners[1] = (@top_owners[1] & others) | (black << square)
+  @empty = (@empty & others) | (u64(Int(stack.is_empty())) << square)
+  @white_tops = (@white_tops & others) | ((~stack.word & 1) << square)
 }
 
 // No piece has been made or lost, no tower is too tall or off the board, and the bitboards match.

@@ -1,5 +1,5 @@
 // A move in 16 bits, and its name.
-import ./board { Direction, Square }
+import ./board { Direction, Ray, Square }
 import ./drops { DropMask }
 
 // From the top bit down, the code has 6 bits of square, 2 of direction and a drop mask. A placement
@@ -31,6 +31,11 @@ pub inline fn Move.square(self) -> Square { @code >> 10 }
 
 // Returns which way a spread goes. It means nothing for a placement.
 pub inline fn Move.direction(self) -> Direction { Direction.all[(@code >> 8) & 3] }
+
+internal inline fn Move.ray(self) -> Ray { u8(@code >> 8) }
+
+// The first square that a spread drops pieces on. It means nothing for a placement.
+internal inline fn Move.target(self) -> Square { board.start_of(board.advance(@ray())) }
 
 pub inline fn Move.drop_mask(self) -> u8 { u8.wrap(@code) }
 

@@ -11,6 +11,19 @@ pub inline fn Game.winner(self) -> Player? {
   if @placements(@turn) | @sources(@turn) != 0 { none } else { @turn.opponent() }
 }
 
+// Whether a player has reached the goal. All but the first test is kept out of a caller's loop.
+inline fn Game.is_won(self) -> Bool {
+  if @is_known_open { return false }
+  hint.cold_path()
+  @has_goal_winner()
+}
+
+fn Game.has_goal_winner(self) -> Bool {
+  hint.no_inline()
+
+  @goal_winner() is not none
+}
+
 inline fn Game.goal_winner(self) -> Player? {
   if @is_known_open or not @is_near_goal() { none } else { @find_goal_winner() }
 }

@@ -1,6 +1,8 @@
 // Making moves, and taking them back.
 part of game
 
+import masks
+
 pub type IllegalMove =
   | game_is_over
   | off_board
@@ -24,42 +26,72 @@ pub IllegalMove is Shown {
   }
 }
 
-// All that a move may overwrite. `line` has the towers from the move's own square onward.
+// What a move overwrites. The towers past its target aren't kept, since picking up the dropped
+// pieces restores them.
 pub type Undo {
   pub readonly move: Move,
+  mover: Player,
   history: u64,
-  line: [Tower; 8],
-  top_owners: [Squares; 2],
-  hands: [u32; 2],
-  captives: [u32; 2],
+  empty: Squares,
+  white_tops: Squares,
+  source: Tower,
+  target: Tower,
+  spills: Spills,
 }
 
 // Says why the player to move can't make this move, or returns none if it's legal.
 pub inline fn Game.refusal(self, move: Move) -> IllegalMove? {
-  square = move.square()
-  if @goal_winner() is not none { return :game_is_over }
-  if not @rules.board.has(square) { return :off_board }
+  if @is_won() { return :game_is_over }
+  is_legal = if move.is_placement() { @can_place(move.square()) } else { @can_spread(move) }
+  if is_legal { none } else { @fault_in(move) }
+}
+
+inline fn Game.can_place(self, square: Square) -> Bool {
+  board.has(@empty, square) and @in_hand(@turn) > 0
+}
+
+inline fn Game.can_spread(self, move: Move) -> Bool {
+  source = @tower(move.square())
+  (source.word ^ u64(Int(@turn))) & 1 == 0
+    and source.has_at_least(move.carried())
+    and move.distance() <= @rules.board.reach_of(move.ray())
+    and @room.is_within_carry(move.carried())
+}
+
+// Says what's wrong with a move that can't be made.
+fn Game.fault_in(self, move: Move) -> IllegalMove {
+  hint.no_inline()
+
+  if not @rules.board.has(move.square()) { return :off_board }
   if move.is_placement() {
-    if @in_hand(@turn) == 0 { return :hand_is_empty }
-    return if @tower(square).is_empty() { none } else { :square_is_taken }
+    return if @in_hand(@turn) == 0 { :hand_is_empty } else { :square_is_taken }
   }
 
-  if not board.has(@tops(@turn), square) { return :not_own_tower }
+  source = @tower(move.square())
+  if source.top() != @turn { return :not_own_tower }
   if move.carried() > @rules.carry_limit { return :over_carry_limit }
-  if not @tower(square).has_at_least(move.carried()) { return :tower_too_short }
-  if move.distance() > @rules.board.reach(square, move.direction()) { return :off_board }
-  none
+  if source.has_at_least(move.carried()) { :off_board } else { :tower_too_short }
 }
 
 // Makes a move, and returns what `unmake` needs to take it back. An illegal move changes nothing.
 pub inline fn Game.make(edit self, move: Move) -> Undo fails IllegalMove {
   claim never allocates
-  claim fails == ((old self).refusal(move) is not none)
-  claim if fails { identical(self, old self) }
+  tested claim fails == ((old self).refusal(move) is not none)
+  tested claim if fails { identical(self, old self) }
   tested claim if (old self).is_sound() { @is_sound() }
 
-  if @refusal(move) is some(reason) { fail reason }
-  @make_legal(move)
+  if @is_won() { fail :game_is_over }
+  var undo = @undo_for(move)
+  if move.is_placement() {
+    if not @can_place(move.square()) { fail @fault_in(move) }
+    @place(move.square())
+  } else {
+    if not @can_spread(move) { fail @fault_in(move) }
+    undo.spills = @spread(move, undo.source, undo.target)
+  }
+
+  @pass_turn(undo)
+  undo
 }
 
 // Takes back the latest move that's still standing, in this game or a copy of it. Any other Undo
@@ -68,15 +100,29 @@ pub inline fn Game.unmake(edit self, undo: Undo) {
   require @is_latest(undo)
   claim never allocates
 
-  from = undo.move.square()
-  step = undo.move.direction().step
-  for distance in 0..=undo.move.distance() { @towers[from + distance * step] = undo.line[distance] }
-  @top_owners = undo.top_owners
-  @hands = undo.hands
-  @captives = undo.captives
+  @empty = undo.empty
+  @white_tops = undo.white_tops
   @is_known_open = true
   @history = undo.history
-  @turn = @turn.opponent()
+  @turn = undo.mover
+  @towers[undo.move.square()] = undo.source
+  @towers[undo.move.target()] = undo.target
+  mask = u64(undo.move.drop_mask())
+  if mask == 0 { @hands[Int(undo.mover)] += 1 }
+
+  // One test passes over the usual move, which went at most one square and pushed nothing out.
+  if masks.clear_first_set_bit(mask) | undo.spills != 0 {
+    var ray = board.advance(undo.move.ray())
+    drops.each_drop(drops.without_first(undo.move.drop_mask()), count => {
+      ray = board.advance(ray)
+      @towers[board.start_of(ray)] = @tower(board.start_of(ray)).split(count).0
+    })
+
+    if undo.spills != 0 {
+      hint.cold_path()
+      @put_back(undo.move, undo.spills)
+    }
+  }
 }
 
 // Whether this is the Undo that `unmake` would accept. It compares 64-bit hashes.
@@ -85,61 +131,85 @@ pub inline fn Game.is_latest(self, undo: Undo) -> Bool {
 }
 
 inline fn Game.make_legal(edit self, move: Move) -> Undo {
-  var undo = Undo {
-    move,
-    history: @history,
-    line: [Tower.empty(); 8],
-    top_owners: @top_owners,
-    hands: @hands,
-    captives: @captives,
-  }
-
+  var undo = @undo_for(move)
   if move.is_placement() {
-    @set_tower(move.square(), Tower.single(@turn))
-    @hands[Int(@turn)] -= 1
+    @place(move.square())
   } else {
-    @spread(move, edit undo.line)
+    undo.spills = @spread(move, undo.source, undo.target)
   }
 
-  @history = mix(@history, move.code)
-  @turn = @turn.opponent()
-  @is_known_open = false
+  @pass_turn(undo)
   undo
 }
 
-inline fn Game.spread(edit self, move: Move, edit line: [Tower; 8]) {
-  source = @tower(move.square())
-  step = move.direction().step
-  var square = move.square(), carried = move.carried(), distance = 0
-  line[0] = source
-  @set_tower(square, source.split(carried).0)
-
-  drops.each_drop(move.drop_mask(), count => {
-    square += step
-    distance += 1
-    carried -= count
-    line[distance] = @tower(square)
-
-    // The pieces to drop are the ones just under those that are carried further.
-    @land(square, source.split(carried).0, count)
-  })
+inline fn Game.undo_for(self, move: Move) -> Undo {
+  Undo {
+    move,
+    mover: @turn,
+    history: @history,
+    empty: @empty,
+    white_tops: @white_tops,
+    source: @tower(move.square()),
+    target: @tower(move.target()),
+    spills: 0,
+  }
 }
 
-// Drops the top `count` pieces of `source` on a square. The overflow comes off first, so that a
-// tower never needs more than its word. It's all from the tower that was there, since the dropped
-// pieces came from one that was within the limit.
-inline fn Game.land(edit self, square: Square, source: Tower, count: Height) {
-  room = @rules.height_limit - count
-  var base = @tower(square)
-  if base.has_at_least(room + 1) {
-    (overflow, kept) = base.split(room)
-    edit pool = if @rules.overflow == :captured { @captives } else { @hands }
-    pool[0] += u32(overflow.count(:white))
-    pool[1] += u32(overflow.count(:black))
-    base = kept
+inline fn Game.pass_turn(edit self, undo: Undo) {
+  @history = mix(undo.history, undo.move.code)
+  @turn = undo.mover.opponent()
+  @is_known_open = false
+}
+
+inline fn Game.place(edit self, square: Square) {
+  @towers[square] = Tower.single(@turn)
+  @empty &= ~board.only(square)
+  @white_tops |= u64(Int(@turn) ^ 1) << square
+  @hands[Int(@turn)] -= 1
+}
+
+// Neither this nor `land` branches on a top, since tops are hard to predict. An empty tower's word
+// ends like one that black tops, so white's bitboard changes just where a word's last bit does.
+inline fn Game.spread(edit self, move: Move, source: Tower, target: Tower) -> Spills {
+  from = move.square()
+  left = source.split(move.carried()).0
+  @towers[from] = left
+  @empty |= u64(Int(left.is_empty())) << from
+  @white_tops ^= ((left.word ^ source.word) & 1) << from
+
+  // Most spreads go one square, and need no loop.
+  if move.distance() == 1 and @room.fits(target, move.carried()) {
+    @land(move.target(), target, source.word, move.carried())
+    return 0
   }
 
-  @set_tower(square, base.with_top_of(source, count))
+  var ray = board.advance(move.ray()), base = target
+
+  // The carried pieces wait at the high end of the word, and each drop rotates its own to the low.
+  var owners = source.word.rotate_right(move.carried()), rest = u64(move.drop_mask())
+  loop {
+    count = rest.trailing_zeros() + 1
+    if not @room.fits(base, count) {
+      hint.cold_path()
+      return @finish_with_overflow(ray, owners, u8(rest))
+    }
+
+    owners = owners.rotate_left(count)
+    @land(board.start_of(ray), base, owners, count)
+    rest >>= count
+    if rest == 0 { return 0 }
+    ray = board.advance(ray)
+    base = @tower(board.start_of(ray))
+  }
+}
+
+// Drops `count` pieces on `base`, which is the tower on this square.
+inline fn Game.land(edit self, square: Square, base: Tower, owners: u64, count: Lift) {
+  proved require base.word <= u64.max_value() >> count
+
+  @towers[square] = base.with_pieces(owners, count)
+  @empty &= ~board.only(square)
+  @white_tops ^= ((base.word ^ owners) & 1) << square
 }
 
 // Starts the history from the position and the rules that decide what a move does, so that another

@@ -22,6 +22,16 @@ pub inline fn Tower.empty() -> Tower { Tower { word: 1 } }
 
 pub inline fn Tower.single(owner: Player) -> Tower { Tower { word: 0b10 | u64(Int(owner)) } }
 
+pub inline fn of_word(word: u64) -> Tower? {
+  if word == 0 { none } else { Tower { word } }
+}
+
+// The tower whose pieces are the lowest `count` bits of `owners`.
+pub inline fn of_owners(owners: u64, count: Height) -> Tower {
+  marker = u64(1) << count
+  Tower { word: marker | (owners & (marker - 1)) }
+}
+
 pub inline fn Tower.height(self) -> Height {
   claim @word >> result == 1
 
@@ -57,8 +67,7 @@ pub inline fn Tower.split(self, count: Height) -> (Tower, Tower) {
   claim is_stacked(self, result.0, result.1, count) by bits
   claim result.1.height() == count
 
-  marker = u64(1) << count
-  (Tower { word: @word >> count }, Tower { word: marker | (@word & (marker - 1)) })
+  (Tower { word: @word >> count }, of_owners(@word, count))
 }
 
 // Returns this tower with the top `count` pieces of `source` put on it.
@@ -66,9 +75,16 @@ pub inline fn Tower.with_top_of(self, source: Tower, count: Height) -> Tower {
   require source.has_at_least(count), @word >> (max_height - count) <= 1
   claim is_stacked(result, self, source, count)
 
-  whole = Tower { word: (@word << count) | (source.word & ((u64(1) << count) - 1)) }
+  whole = @with_pieces(source.word, count)
   proof height_after_shift(whole, self, count)
   whole
+}
+
+// Returns this tower with the lowest `count` bits of `owners` put on it as pieces.
+internal inline fn Tower.with_pieces(self, owners: u64, count: Height) -> Tower {
+  proved require @word <= u64.max_value() >> count
+
+  Tower { word: (@word << count) | (owners & ((u64(1) << count) - 1)) }
 }
 
 pub inline fn Tower.with_piece(self, owner: Player) -> Tower {

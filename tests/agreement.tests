@@ -1,6 +1,6 @@
 // The package against the model, on random boards, limits and positions.
 import random
-import towers { Direction, Game, Move, Player, Undo }
+import towers { Direction, Game, IllegalMove, Move, Player, Undo }
 import ./model { Model }
 import ./variants { move_for, random_game }
 
@@ -99,14 +99,40 @@ fn every_move_from(square: towers.Square) -> List<Move> {
   moves
 }
 
-test "a move is accepted only if it's listed" (seed: u64) {
+// The first of a move's faults, in the order that callers are told of them.
+fn plain_refusal(game: Game, model: Model, move: Move) -> IllegalMove? {
+  square = move.square()
+  stack = model.stacks.get((square % 8, square / 8)) else return :off_board
+  if move.is_placement() {
+    if model.hands[model.turn] == 0 { return :hand_is_empty }
+    return if stack.is_empty() { none } else { :square_is_taken }
+  }
+
+  if stack.last() != model.turn { return :not_own_tower }
+  if move.carried() > model.carry_limit { return :over_carry_limit }
+  if move.carried() > stack.size { return :tower_too_short }
+  if move.distance() > game.rules.board.reach(square, move.direction()) { :off_board } else { none }
+}
+
+test "a move is accepted only if it's listed, and otherwise gives the reason" (seed: u64) {
   var rng = random.new(seed)
-  (game, _) = random_game(edit rng, 8)
+  (game, model) = random_game(edit rng, 8)
+  is_over = model.has_goal(:white) or model.has_goal(:black)
+  var tried = copy game
   listed = Set.of(game.moves().map(move => move.code))
   on_board = towers.square_at(rng.below(game.rules.board.columns), rng.below(game.rules.board.rows))
   for square in [on_board, rng.below(64)] {
     for move in every_move_from(square) {
-      expect (game.refusal(move) is none) == listed.has(move.code)
+      reason = game.refusal(move)
+      expect (reason is none) == listed.has(move.code)
+      expect reason == if is_over { :game_is_over } else { plain_refusal(game, model, move) }
+      undo = tried.make(move) catch failure {
+        expect failure == reason
+        continue
+      }
+
+      expect reason is none
+      tried.unmake(undo)
     }
   }
 }

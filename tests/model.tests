@@ -102,7 +102,7 @@ pub fn Model.winner(self) -> Player? {
   if @actions().is_empty() { other(@turn) } else { none }
 }
 
-fn Model.has_goal(self, player: Player) -> Bool {
+pub fn Model.has_goal(self, player: Player) -> Bool {
   match @goal {
     :last_move => false
     :road => @spans(player, @columns, spot => spot.0) or @spans(player, @rows, spot => spot.1)

@@ -40,6 +40,16 @@ test "eight pieces can land on a tower that fills its word" {
   expect game.is_same_position(start)
 }
 
+test "a spread can overflow on all seven squares, and be taken back" {
+  rules = Rules { ..row_rules(8), pieces: 100, carry_limit: 8, height_limit: 8 }
+  start = Game.set_up(rules, "bwbbwwbw {"wbbwbwwb bwwbwbbw ".repeat(3)} wwbwbwbb")
+  var game = copy start
+  undo = play(edit game, each("8a1>2111111", "8a1>1111112"))
+  expect game.captured(:white) + game.captured(:black) == 8
+  game.unmake(undo)
+  expect game.is_same_position(start)
+}
+
 test "an illegal move says why, and changes nothing" {
   rules = Rules { ..row_rules(5), board: Board.parse(". . . # ."), pieces: 4, carry_limit: 2 }
   start = Game.set_up(rules, "bww b w # .", captured: [1, 0])
