@@ -49,12 +49,15 @@ pub type Board {
   pub readonly rows: Side,
   pub readonly squares: Squares,
   pub readonly with_a_neighbor: Squares,  // A tower anywhere else can never move.
-  internal reaches: [Reach; 256],         // One for each ray.
+  internal reaches: Reaches,
 }
 
 pub Board is Equal
 
-pub type Reach = u8 where it < max_side
+type Reach = u8 where it < max_side
+
+// How far each ray can go.
+pub type Reaches = [Reach; 256]
 
 pub type BoardError = no_squares | too_large | uneven_rows | unknown_symbol(Text)
 
@@ -106,7 +109,7 @@ pub fn cells_of(drawing: Str) -> List<List<Str>> {
 }
 
 fn board_of(columns: Side, rows: Side, squares: Squares) -> Board {
-  var reaches: [Reach; 256] = [0; 256], with_a_neighbor: Squares = 0
+  var reaches: Reaches = [0; 256], with_a_neighbor: Squares = 0
   for square in 0..64 {
     for direction in Direction.all {
       reach = measure_reach(squares, square, direction)

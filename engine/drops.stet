@@ -15,14 +15,16 @@ pub type Distance = Int where 0 <= it <= max_distance
 
 // Row n has the masks that carry up to n pieces, with the shortest spreads first. So those that fit
 // within a distance are the start of the row, and `counts` says how many of them there are.
-type MaskRow { masks: [DropMask; 256], counts: [u8; max_distance + 1] }
+type MaskRow { masks: [DropMask; 256], counts: [MaskCount; max_distance + 1] }
+
+type MaskCount = Int where 0 <= it < 256
 
 const rows = mask_rows()
 
 fn mask_rows() -> [MaskRow; max_carry + 1] {
   var built = [MaskRow { masks: [0; 256], counts: [0; max_distance + 1] }; max_carry + 1]
   for lift, edit row in built {
-    var count: u8 = 0
+    var count = 0
     for distance in 1..=max_distance {
       for mask in 1..1 << lift {
         if mask.count_ones() != distance { continue }
@@ -38,10 +40,21 @@ fn mask_rows() -> [MaskRow; max_carry + 1] {
 }
 
 // Returns how many ways there are to drop up to `lift` pieces on up to `reach` squares.
-pub inline fn mask_count(lift: Lift, reach: Distance) -> u8 { rows[lift].counts[reach] }
+pub inline fn mask_count(lift: Lift, reach: Distance) -> MaskCount { rows[lift].counts[reach] }
 
 // Returns one of those ways, for an index below `mask_count`.
-pub inline fn nth_mask(lift: Lift, index: u8) -> DropMask { rows[lift].masks[index] }
+pub inline fn nth_mask(lift: Lift, index: Int) -> DropMask { rows[lift].masks[index] }
+
+// The masks in one vector of 16-bit codes, which is enough for all those of a small lift.
+pub const block_size = 16
+pub const max_block_lift = 4
+
+// Returns a block of those ways from `start` on, each below the same high byte.
+pub inline fn block_of(lift: Lift, start: Int, high: u16) -> [u16; block_size] {
+  var block = [u16(0); block_size]
+  for k in 0..block_size { block[k] = high | u16(rows[lift].masks[start + k]) }
+  block
+}
 
 // Returns the mask that leaves these numbers of pieces on one square after another. It's none if
 // there are no drops, if one is less than 1, or if they come to more than a mask can carry.

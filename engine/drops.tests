@@ -19,10 +19,22 @@ test "the table has each way to drop pieces once, for every lift and reach" {
   for lift in 0..=max_carry {
     for reach in 0..=max_distance {
       expected = plain_drops(lift, reach).filter(drops => not drops.is_empty())
-      listed = List.filled_by(mask_count(lift, reach), index => drops_of(nth_mask(lift, u8(index))))
+      listed = List.filled_by(mask_count(lift, reach), index => drops_of(nth_mask(lift, index)))
       expect listed.sorted() == expected.sorted()
     }
   }
+}
+
+test "a block has the masks from where it starts, and one holds all of a small lift's" {
+  for lift in 0..=max_carry {
+    for start in 0..mask_count(lift, max_distance) by block_size {
+      for k, code in block_of(lift, start, 0xab00) {
+        expect code == 0xab00 + u16(nth_mask(lift, start + k))
+      }
+    }
+  }
+
+  expect mask_count(max_block_lift, max_distance) <= block_size
 }
 
 test "each mask stands for its own list of drops" {

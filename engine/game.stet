@@ -1,11 +1,11 @@
 // A game in progress. It's one plain value with no heap memory, so it's cheap to copy.
 part diagram, finishing, listing, outcome, overflow, play, search
 
-import ./board { Board, Direction, Ray, Square, Squares }
-import ./drops { DropMask, Lift }
+import ./board { Board, Direction, Ray, Reaches, Square, Squares }
+import ./drops { DropMask, Lift, block_size }
 import ./move { Move, with_mask }
 import ./road
-import ./rules { Rules }
+import ./rules { CarryLimit, Rules }
 import ./tower { Height, Player, Tower }
 
 // The arrays of two have white's entry and then black's.

@@ -17,6 +17,9 @@ pub fn Move.spread(from: Square, direction: Direction, counts: [Int]) -> Move? {
   with_mask(from, direction, try drops.mask_of(counts))
 }
 
+// The code has to be one that this module made.
+pub inline fn of_code(code: u16) -> Move { Move { code } }
+
 pub inline fn with_mask(from: Square, direction: Direction, mask: DropMask) -> Move {
   require mask != 0
   claim result.square() == from and result.direction() == direction and result.drop_mask() == mask
