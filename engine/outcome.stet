@@ -32,7 +32,7 @@ inline fn Game.goal_winner(self) -> Player? {
 inline fn Game.is_near_goal(self) -> Bool {
   match @rules.goal {
     :last_move => false
-    :road => @sides.might_be_joined_by(@tops(:white)) | @sides.might_be_joined_by(@tops(:black))
+    :road => @sides.might_be_joined_by(@tops(:white)) or @sides.might_be_joined_by(@tops(:black))
     :captures(target) => max(@captured(:white), @captured(:black)) >= target
   }
 }

@@ -12,7 +12,7 @@ pub type Sides {
   upward: Ends,
   across: Ends,
   past_last_rise: Squares,  // The left column, from the top row up.
-  past_last_step: u8,       // The bottom row, from the right column on.
+  past_last_step: Squares,  // The right column, and those beyond it.
 }
 
 // A board that's one square across has no far side that way, or any one piece would be a road.
@@ -23,7 +23,7 @@ pub fn sides_of(board: Board) -> Sides {
     upward: Ends { near: bottom_row, far: top },
     across: Ends { near: left_column, far: right },
     past_last_rise: if top == 0 { 0 } else { left_column <<% (8 * (board.rows - 1)) },
-    past_last_step: if right == 0 { 0 } else { u8(0xff) <<% (board.columns - 1) },
+    past_last_step: if right == 0 { 0 } else { right * (0xff >> (board.columns - 1)) },
   }
 }
 
@@ -32,25 +32,26 @@ pub inline fn Sides.are_joined_by(self, squares: Squares) -> Bool {
     or (@steps_from_every_column(squares) and @across.are_joined_by(squares))
 }
 
-// A test with no loop or branch, which every road passes and few other sets of squares do.
+// A test with no loop, which every road passes and few other sets of squares do.
 pub inline fn Sides.might_be_joined_by(self, squares: Squares) -> Bool {
-  @rises_from_every_row(squares) | @steps_from_every_column(squares)
+  @rises_from_every_row(squares) or @steps_from_every_column(squares)
 }
 
 // A road from bottom to top has a square directly above another, between each row and the next.
 inline fn Sides.rises_from_every_row(self, squares: Squares) -> Bool {
-  rises = (squares & (squares >> 8)) | @past_last_rise
+  rises = (squares & squares.rotate_right(8)) | @past_last_rise
 
   // Taking 1 from each row borrows only if one of them is empty.
   (rises -% left_column) & ~rises & right_column == 0
 }
 
+// Likewise across. Rotating takes fewer instructions than shifting, and merges the rows into each.
 inline fn Sides.steps_from_every_column(self, squares: Squares) -> Bool {
-  var steps = squares & (squares >> 1)
-  steps |= steps >> 32
-  steps |= steps >> 16
-  steps |= steps >> 8
-  u8.wrap(steps) | @past_last_step == 0xff
+  var steps = squares & squares.rotate_right(1)
+  steps |= steps.rotate_right(32)
+  steps |= steps.rotate_right(16)
+  steps |= steps.rotate_right(8)
+  steps | @past_last_step == u64.max_value()
 }
 
 inline fn Ends.are_joined_by(self, squares: Squares) -> Bool {
