@@ -10,6 +10,9 @@ pub type Square = Int where 0 <= it < 64
 // A bitboard, which has the bit for each square that's in it.
 pub type Squares = u64
 
+pub const bottom_row: Squares = 0xff
+pub const left_column: Squares = 0x0101_0101_0101_0101
+
 // The step is what a move of one square adds to a square's number.
 pub table Direction | step: Int | symbol: Str {
   up                | 8         | "+"
@@ -162,6 +165,28 @@ fn wrapped_lines() -> [[Squares; max_side]; 4] {
   }
 
   lines
+}
+
+// Returns the squares up to `length` away in any direction, and near an edge some others too.
+pub inline fn around(from: Square, length: Int) -> Squares {
+  crosses_from_a1[length].rotate_left(from)
+}
+
+const crosses_from_a1 = wrapped_crosses()
+
+fn wrapped_crosses() -> [Squares; max_side + 1] {
+  var crosses = [u64(0); max_side + 1]
+  for length, edit cross in crosses {
+    for by_length in lines_from_a1 { cross |= by_length[min(length, max_side - 1)] }
+  }
+
+  crosses
+}
+
+// Whether one row or one column has all of these squares.
+pub inline fn are_in_line(squares: Squares) -> Bool {
+  first = squares.trailing_zeros() % 64
+  (squares & ~(bottom_row << (first & 56)) == 0) | (squares & ~(left_column << (first & 7)) == 0)
 }
 
 // Takes the lowest square out of a bitboard, if it has any.

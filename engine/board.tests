@@ -49,3 +49,18 @@ test "a line has the squares that are stepped on" {
     }
   }
 }
+
+test "the squares around a tower have all of its lines" {
+  board = Board.rectangle(8, 8)
+  for from in 0..64 {
+    for direction in Direction.all {
+      for length in 0..=8 {
+        reach = min(length, board.reach(from, direction))
+        expect line(from, direction, reach) & ~around(from, length) == 0
+      }
+    }
+  }
+}
+
+expect are_in_line(each(u64(0), only(63), 0x81_00, 0x04_00_04))
+expect not are_in_line(each(u64(0x02_01), 0x01_80, 0x01_03))

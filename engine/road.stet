@@ -1,14 +1,13 @@
 // Roads: chains of squares that touch along their edges, and join opposite sides of the board.
-import ./board { Board, Squares }
+import ./board { Board, Squares, bottom_row, left_column }
 
-const bottom_row: Squares = 0xff
-const left_column: Squares = 0x0101_0101_0101_0101
 const right_column: Squares = left_column << 7
 
 // Two sets of squares that face each other across the board.
 type Ends { near: Squares, far: Squares }
 
 pub type Sides {
+  squares: Squares,
   upward: Ends,
   across: Ends,
   past_last_rise: Squares,  // The left column, from the top row up.
@@ -20,6 +19,7 @@ pub fn sides_of(board: Board) -> Sides {
   top = if board.rows > 1 { bottom_row << (8 * (board.rows - 1)) } else { 0 }
   right = if board.columns > 1 { left_column << (board.columns - 1) } else { 0 }
   Sides {
+    squares: board.squares,
     upward: Ends { near: bottom_row, far: top },
     across: Ends { near: left_column, far: right },
     past_last_rise: if top == 0 { 0 } else { left_column <<% (8 * (board.rows - 1)) },
@@ -61,15 +61,31 @@ inline fn Ends.are_joined_by(self, squares: Squares) -> Bool {
 // The squares that would extend a player's chains from each side of the board.
 pub type Gaps { upward: Ends, across: Ends }
 
+// The four floods run side by side, in one vector.
 pub inline fn Sides.gaps(self, squares: Squares) -> Gaps {
-  Gaps { upward: @upward.extended_by(squares), across: @across.extended_by(squares) }
+  edges = [@upward.near, @upward.far, @across.near, @across.far]
+  var reached = edges
+  loop {
+    var grown = [u64(0); 4], changed: u8 = 0
+    for k in 0..4 { grown[k] = edges[k] | with_neighbors(reached[k] & squares) }
+    for k in 0..4 {
+      changed |= if (grown[k] ^ reached[k]) & squares == 0 { 0 } else { u8(1) << k }
+    }
+
+    reached = grown
+    if changed == 0 { break }
+  }
+
+  open = @squares & ~squares
+  Gaps {
+    upward: Ends { near: reached[0] & open, far: reached[1] & open },
+    across: Ends { near: reached[2] & open, far: reached[3] & open },
+  }
 }
 
-inline fn Ends.extended_by(self, squares: Squares) -> Ends {
-  Ends {
-    near: @near | with_neighbors(connected(@near, squares)),
-    far: @far | with_neighbors(connected(@far, squares)),
-  }
+// The squares that would each complete a road.
+pub inline fn Gaps.closing_squares(self) -> Squares {
+  (@upward.near & @upward.far) | (@across.near & @across.far)
 }
 
 // Where there was no road, a new one's first new square extends the chains from one side, and its

@@ -13,6 +13,7 @@ pub data ForcedWin { move: Move, plies: u8 }
 pub fn Game.forced_win(self, max_plies: u8) -> ForcedWin? {
   claim never allocates
 
+  if @winner() is not none { return none }
   var search = Search { game: self, attacker: @turn }
   for plies in 1..=max_plies {
     if search.good_move(plies) is some(move) { return ForcedWin { move, plies } }

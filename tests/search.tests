@@ -109,3 +109,14 @@ test "the search picks the plain search's move and line" (seed: u64) {
     expect game.winning_line(max_plies) == plain_winning_line(game, max_plies)
   }
 }
+
+test "a win at once is the first listed move that wins, at any point in a game" (seed: u64) {
+  set_time_limit(120s)
+  var rng = random.new(seed)
+  var (game, _) = random_game(edit rng, 8)
+  for _ in 0..30 {
+    expect game.forced_win(1) == plain_forced_win(game, 1)
+    if game.winner() is not none { break }
+    _ = game.make(game.moves().get(rng.below(game.move_count())) else panic("it was counted"))
+  }
+}
