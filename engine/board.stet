@@ -167,27 +167,34 @@ fn wrapped_lines() -> [[Squares; max_side]; 4] {
   lines
 }
 
-// Returns the squares up to `length` away in any direction, and near an edge some others too.
-pub inline fn around(from: Square, length: Int) -> Squares {
-  crosses_from_a1[length].rotate_left(from)
-}
+// Returns the squares up to `length` away in any direction, as if the board were full size.
+pub inline fn around(from: Square, length: Int) -> Squares { crosses[length][from] }
 
-const crosses_from_a1 = wrapped_crosses()
+const crosses = all_crosses()
 
-fn wrapped_crosses() -> [Squares; max_side + 1] {
-  var crosses = [u64(0); max_side + 1]
-  for length, edit cross in crosses {
-    for by_length in lines_from_a1 { cross |= by_length[min(length, max_side - 1)] }
+fn all_crosses() -> [[Squares; 64]; max_side + 1] {
+  var built = [[u64(0); 64]; max_side + 1]
+  for length, edit by_square in built {
+    for from, edit cross in by_square {
+      for direction in Direction.all {
+        reach = measure_reach(u64.max_value(), from, direction)
+        cross |= line(from, direction, min(length, reach))
+      }
+    }
   }
 
-  crosses
+  built
 }
 
 // Whether one row or one column has all of these squares.
 pub inline fn are_in_line(squares: Squares) -> Bool {
   first = squares.trailing_zeros() % 64
-  (squares & ~(bottom_row << (first & 56)) == 0) | (squares & ~(left_column << (first & 7)) == 0)
+  (squares & ~row_through(first) == 0) | (squares & ~column_through(first) == 0)
 }
+
+pub inline fn row_through(square: Square) -> Squares { bottom_row << (square & 56) }
+
+pub inline fn column_through(square: Square) -> Squares { left_column << (square & 7) }
 
 // Takes the lowest square out of a bitboard, if it has any.
 pub inline fn pop_square(edit squares: Squares) -> Square? {

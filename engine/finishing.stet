@@ -5,8 +5,8 @@ part of game
 // Returns the first listed move that wins at once, in a game that isn't over. It leaves the game as
 // it was.
 fn Game.winning_move(edit self) -> Move? {
-  opponent = @turn.opponent()
-  escapes = @placements(opponent) | @sources(opponent)
+  mover = @turn
+  escapes = @placements(mover.opponent()) | @sources(mover.opponent())
   match @rules.goal {
     :last_move => {
       if not board.are_in_line(escapes) { return none }
@@ -14,51 +14,80 @@ fn Game.winning_move(edit self) -> Move? {
     }
     :road => {
       sides = @sides
-      gaps = sides.gaps(@tops(@turn))
+      gaps = sides.gaps(@tops(mover))
+      closing = gaps.closing_squares()
       @first_win(
         escapes,
-        gaps.closing_squares(),
-        (landing, _) => gaps.could_be_closed_by(landing),
+        closing,
+        (lifted, landing) => {
+          // With one piece of their own to carry, the mover gains only one square.
+          if lifted.count(mover) == 1 {
+            landing & closing != 0
+          } else {
+            gaps.could_be_closed_by(landing)
+          }
+        },
         tops => sides.might_be_joined_by(tops),
       )
     }
     :captures(target) => {
       // Each piece that's carried pushes at most one out.
-      needed = target - @captured(opponent)
-      @first_win(escapes, 0, (_, lift) => needed <= lift, _ => true)
+      needed = target - @captured(mover.opponent())
+      @first_win(escapes, 0, (lifted, _) => needed <= lifted.height(), _ => true)
     }
   }
 }
 
 // The opponent has a move unless pieces land on all of `escapes`. The other three say what might
-// reach the goal: a placement on one of `closing`, a spread with these squares to land on and this
-// lift, and one that leaves the mover these tops. They may pass a move that doesn't reach it, but
-// never turn down one that does.
+// reach the goal: a placement on one of `closing`, a spread as `first_move` describes it, and one
+// that leaves the mover these tops. They may pass a move that doesn't reach it, but never turn down
+// one that does.
 inline fn Game.first_win(
   edit self,
   escapes: Squares,
   closing: Squares,
-  could_reach_goal: fn(Squares, Lift) -> Bool,
+  could_reach_goal: fn(Tower, Squares) -> Bool,
   could_be_goal: fn(Squares) -> Bool,
 ) -> Move? {
-  var placements = @placements(@turn), sources = @sources(@turn)
-  if escapes.count_ones() > 1 { placements &= closing }
+  @first_move(
+    if escapes.count_ones() > 1 { closing } else { everywhere },
+    (lifted, landing) => escapes & ~landing == 0 or could_reach_goal(lifted, landing),
+    (edit game, move) => {
+      could_trap = escapes & ~move.landing() == 0
+      (move.is_placement() or could_trap or could_be_goal(game.tops_after(move)))
+        and game.wins_at_once(move)
+    },
+  )
+}
+
+// Returns the first listed move that's good, in a game that isn't over. It only tries placements on
+// these squares, and the spreads that are worth trying. That's asked of many spreads at once, with
+// all the pieces that they could lift and all the squares that they could land on.
+inline fn Game.first_move(
+  edit self,
+  squares: Squares,
+  is_worth_trying: fn(Tower, Squares) -> Bool,
+  is_good: fn(edit Game, Move) -> Bool,
+) -> Move? {
+  var placements = @placements(@turn) & squares, sources = @sources(@turn)
   while board.pop_square(edit placements) is some(square) {
-    if @wins_at_once(Move.place(square)) { return Move.place(square) }
+    if is_good(edit self, Move.place(square)) { return Move.place(square) }
   }
 
   while board.pop_square(edit sources) is some(from) {
     lift = @lift(from)
-    nearby = board.around(from, lift)
-    if escapes & ~nearby != 0 and not could_reach_goal(nearby, lift) { continue }
+    lifted = tower.of_owners(@tower(from).word, lift)
+    if not is_worth_trying(lifted, board.around(from, lift)) { continue }
     for direction in Direction.all {
       reach = min(lift, @rules.board.reach(from, direction))
-      landing = board.line(from, direction, reach)
-      could_trap = escapes & ~landing == 0
-      if not could_trap and not could_reach_goal(landing, lift) { continue }
-      for index in 0..drops.mask_count(lift, reach) {
+      var too_short = reach
+      while too_short > 0 and is_worth_trying(lifted, board.line(from, direction, too_short)) {
+        too_short -= 1
+      }
+
+      for index in drops.mask_count(lift, too_short)..drops.mask_count(lift, reach) {
         move = with_mask(from, direction, drops.nth_mask(lift, index))
-        if (could_trap or could_be_goal(@tops_after(move))) and @wins_at_once(move) { return move }
+        if is_good(edit self, move) { return move }
       }
     }
   }
@@ -72,23 +101,31 @@ inline fn Game.tops_after(self, move: Move) -> Squares {
   left = source.split(move.carried()).0
   is_kept = (left.word != 1) & ((left.word ^ source.word) & 1 == 0)
   var tops = @tops(@turn) ^ (u64(Int(not is_kept)) << move.square())
-  var own = (if @turn == :white { ~source.word } else { source.word }).rotate_right(move.carried())
-  var ray = move.ray()
-  drops.each_drop(move.drop_mask(), count => {
-    ray = board.advance(ray)
-    own = own.rotate_left(count)
-    tops = (tops & ~board.only(board.start_of(ray))) | ((own & 1) << board.start_of(ray))
+  @each_landing(move, (square, _, is_own) => {
+    tops = (tops & ~board.only(square)) | (u64(Int(is_own)) << square)
   })
 
   tops
 }
 
+// Calls visit with each square that a legal spread would land on, the number of pieces that it
+// would leave there, and whether the mover's would be on top.
+inline fn Game.each_landing(self, move: Move, visit: fn(Square, Lift, Bool)) {
+  word = @tower(move.square()).word
+  var own = (if @turn == :white { ~word } else { word }).rotate_right(move.carried())
+  var ray = move.ray()
+  drops.each_drop(move.drop_mask(), count => {
+    ray = board.advance(ray)
+    own = own.rotate_left(count)
+    visit(board.start_of(ray), count, own & 1 == 1)
+  })
+}
+
 fn Game.wins_at_once(edit self, move: Move) -> Bool {
   hint.no_inline()
 
-  mover = @turn
   undo = @make_legal(move)
-  has_won = @winner() == mover
+  has_won = @winner() == undo.mover
   @unmake(undo)
   has_won
 }

@@ -1,5 +1,5 @@
 // A game in progress. It's one plain value with no heap memory, so it's cheap to copy.
-part diagram, finishing, listing, outcome, overflow, play, search
+part diagram, finishing, line, listing, outcome, outlook, overflow, play, search, soon, threats
 
 import ./board { Board, Direction, Ray, Reaches, Square, Squares }
 import ./drops { DropMask, Lift, block_size }

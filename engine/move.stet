@@ -1,5 +1,5 @@
 // A move in 16 bits, and its name.
-import ./board { Direction, Ray, Square }
+import ./board { Direction, Ray, Square, Squares }
 import ./drops { DropMask }
 
 // From the top bit down, the code has 6 bits of square, 2 of direction and a drop mask. A placement
@@ -39,6 +39,11 @@ internal inline fn Move.ray(self) -> Ray { u8(@code >> 8) }
 
 // The first square that a spread drops pieces on. It means nothing for a placement.
 internal inline fn Move.target(self) -> Square { board.start_of(board.advance(@ray())) }
+
+// The squares that a legal spread drops pieces on.
+internal inline fn Move.landing(self) -> Squares {
+  board.line(@square(), @direction(), @distance())
+}
 
 pub inline fn Move.drop_mask(self) -> u8 { u8.wrap(@code) }
 

@@ -58,44 +58,53 @@ inline fn Ends.are_joined_by(self, squares: Squares) -> Bool {
   connected(@near, squares) & @far != 0
 }
 
-// The squares that would extend a player's chains from each side of the board.
-pub type Gaps { upward: Ends, across: Ends }
+// The squares that would extend a player's chains from the bottom, the top, the left and the right.
+// Each axis has its near side and then its far one.
+pub data Gaps { by_side: [Squares; 4] }
 
-// The four floods run side by side, in one vector.
-pub inline fn Sides.gaps(self, squares: Squares) -> Gaps {
+pub inline fn Sides.gaps(self, tops: Squares) -> Gaps { @gaps_through([tops; 4], tops) }
+
+// Lets each side's chains run through its own set of squares. The four floods share a vector.
+pub inline fn Sides.gaps_through(self, squares: [Squares; 4], tops: Squares) -> Gaps {
   edges = [@upward.near, @upward.far, @across.near, @across.far]
   var reached = edges
   loop {
     var grown = [u64(0); 4], changed: u8 = 0
-    for k in 0..4 { grown[k] = edges[k] | with_neighbors(reached[k] & squares) }
     for k in 0..4 {
-      changed |= if (grown[k] ^ reached[k]) & squares == 0 { 0 } else { u8(1) << k }
+      grown[k] = edges[k] | with_neighbors(reached[k] & squares[k])
+    }
+
+    for k in 0..4 {
+      changed |= if (grown[k] ^ reached[k]) & squares[k] == 0 { 0 } else { u8(1) << k }
     }
 
     reached = grown
     if changed == 0 { break }
   }
 
-  open = @squares & ~squares
-  Gaps {
-    upward: Ends { near: reached[0] & open, far: reached[1] & open },
-    across: Ends { near: reached[2] & open, far: reached[3] & open },
-  }
+  for k in 0..4 { reached[k] &= @squares & ~tops }
+  Gaps { by_side: reached }
 }
 
 // The squares that would each complete a road.
 pub inline fn Gaps.closing_squares(self) -> Squares {
-  (@upward.near & @upward.far) | (@across.near & @across.far)
+  (@by_side[0] & @by_side[1]) | (@by_side[2] & @by_side[3])
 }
 
 // Where there was no road, a new one's first new square extends the chains from one side, and its
 // last extends those from the other.
 pub inline fn Gaps.could_be_closed_by(self, added: Squares) -> Bool {
-  @upward.are_touched_by(added) | @across.are_touched_by(added)
+  @are_touched_along(0, added) | @are_touched_along(1, added)
 }
 
-inline fn Ends.are_touched_by(self, squares: Squares) -> Bool {
-  (squares & @near != 0) & (squares & @far != 0)
+pub inline fn Gaps.are_touched_along(self, axis: Int, squares: Squares) -> Bool {
+  (squares & @by_side[2 * axis] != 0) & (squares & @by_side[2 * axis + 1] != 0)
+}
+
+// Returns the squares of one road among these, with any that are joined to it.
+pub inline fn Sides.road_in(self, squares: Squares) -> Squares {
+  upward = connected(@upward.far, connected(@upward.near, squares))
+  if upward != 0 { upward } else { connected(@across.far, connected(@across.near, squares)) }
 }
 
 // Returns those of the squares that a chain of them joins to a side.
@@ -109,7 +118,7 @@ inline fn connected(side: Squares, squares: Squares) -> Squares {
 }
 
 // The masks stop a step to the left or the right from wrapping around to another row.
-inline fn with_neighbors(squares: Squares) -> Squares {
+pub inline fn with_neighbors(squares: Squares) -> Squares {
   claim every square in 0..64 {
     has(result, square)
       == (has(squares, square)

@@ -1,6 +1,7 @@
 // Finding forced wins, by making and unmaking moves on one copy of the game.
 //
-// Nothing is guessed or looked up by a hash, so the answers are exact.
+// A move is only passed over where it's certain to fail, and nothing is looked up by a hash, so the
+// answers are exact. The order in which moves are tried below the root only affects the time.
 part of game
 
 // A ply is one move by either player. Against the best defense, the game lasts `plies` of them,
@@ -13,75 +14,138 @@ pub data ForcedWin { move: Move, plies: u8 }
 pub fn Game.forced_win(self, max_plies: u8) -> ForcedWin? {
   claim never allocates
 
-  if @winner() is not none { return none }
-  var search = Search { game: self, attacker: @turn }
-  for plies in 1..=max_plies {
-    if search.good_move(plies) is some(move) { return ForcedWin { move, plies } }
+  if max_plies == 0 or @winner() is not none { return none }
+  var game = copy self, killers: Killers = [Move.place(0); 256]
+  if game.winning_move() is some(move) { return ForcedWin { move, plies: 1 } }
+
+  // A win of an even length is rare, so it's only looked for once there's one that's a ply longer.
+  for even in 2..=Int(max_plies) by 2 {
+    plies = u8(min(even + 1, max_plies))
+    move = game.first_forcing_move(plies, edit killers) else continue
+    if plies > even and game.first_forcing_move(u8(even), edit killers) is some(quicker) {
+      return ForcedWin { move: quicker, plies: u8(even) }
+    }
+
+    return ForcedWin { move, plies }
   }
 
   none
 }
 
-// Returns a forced win played out to the end, against a defense that lasts as long as any can.
-pub fn Game.winning_line(self, max_plies: u8) -> List<Move>? {
-  win = try @forced_win(max_plies)
-  var search = Search { game: self, attacker: @turn }, line = List<Move>()
-  for left in reverse 1..=win.plies {
-    // The attacker wins in the plies that are left, and the defender survives one fewer.
-    horizon = if search.game.turn == @turn { left } else { left - 1 }
-    found = if horizon == 0 { search.game.moves().first() } else { search.good_move(horizon) }
-    move = found else panic("the win takes exactly {win.plies} plies")
-    _ = search.game.make_legal(move)
-    line.push(move)
-  }
+// The move that was last found to be good, for each number of plies left. Positions at one depth
+// are much alike, so it's often good again.
+type Killers = [Move; 256]
 
-  line
-}
-
-type Search {
-  game: Game,
-  attacker: Player,
-
-  // The move that was last found to be good, for each number of plies left. Positions at one depth
-  // are much alike, so it's often good again.
-  killers: [Move?; 256] = [none; 256],
-}
-
-// Returns a move that gets the player to move what they want from the next `plies`. The attacker
-// wants to win in that time, and the defender only not to lose.
-fn Search.good_move(edit self, plies: u8) -> Move? {
+// Whether the player to move can force a win within `plies`, in a game that isn't over.
+fn Game.can_force(edit self, plies: u8, edit killers: Killers) -> Bool {
   require plies > 0
 
-  // A win at once is cheap to look for, and it's all that the attacker can use a last ply for.
-  if @game.turn == @attacker {
-    if @game.winning_move() is some(move) { return move }
-    if plies == 1 { return none }
-  }
+  if @winning_move() is not none { return true }
+  if plies == 1 or (plies == 2 and @is_opponent_sure_of_a_safe_move()) { return false }
 
-  killer = @killers[plies]
-  if killer is some(move) and @game.refusal(move) is none and @is_good(move, plies) { return move }
-  for move in @game.moves() {
-    if move != killer and @is_good(move, plies) {
-      @killers[plies] = move
-      return move
-    }
-  }
+  // Where there's a quick win, finding it first saves trying other moves to the full depth.
+  if @can_force_soon(min(plies, 3), edit killers) { return true }
+  if plies <= 3 { return false }
 
-  none
+  killer = killers[plies]
+  if @refusal(killer) is none and @is_forcing(killer, plies, edit killers) { return true }
+  killers[plies] = @first_forcing_move(plies, edit killers) else return false
+  true
 }
 
-inline fn Search.is_good(edit self, move: Move, plies: u8) -> Bool {
-  require plies > 1 or (plies == 1 and @game.turn != @attacker)
+// Returns the first listed move that forces a win, given that none wins at once.
+fn Game.first_forcing_move(edit self, plies: u8, edit killers: Killers) -> Move? {
+  @first_parry(@parries(), (edit game, move) => game.is_forcing(move, plies, edit killers))
+}
 
-  mover = @game.turn
-  undo = @game.make_legal(move)
-  is_good = match @game.winner() {
-    some(winner) => winner == mover
-    none if plies == 1 => true  // The defender has lasted.
-    // allow(may-not-terminate): each call has one ply fewer, so there are at most 255.
-    none => @good_move(plies - 1) is none
+// Whether a move that doesn't win at once leads to a win within `plies`, which count the move.
+fn Game.is_forcing(edit self, move: Move, plies: u8, edit killers: Killers) -> Bool {
+  require plies > 1
+
+  hint.no_inline()
+
+  undo = @make_legal(move)
+  is_forcing = @goal_winner() is none and not @can_last(plies - 1, edit killers)
+  @unmake(undo)
+  is_forcing
+}
+
+// Whether the player to move can avoid losing within `plies`, in a game that isn't over.
+inline fn Game.can_last(edit self, plies: u8, edit killers: Killers) -> Bool {
+  // A win at once costs less to look for than a deep search does, but more than a shallow one.
+  is_deep = plies > 2
+  if is_deep and @winning_move() is not none { return true }
+
+  var parries = everywhere
+  if @rules.goal is :road and plies > 1 {
+    threat = @threat()
+    if threat is none and not is_deep and can_wait(@sources(@turn), @placements(@turn)) {
+      return true
+    }
+
+    parries = @parries_of(threat)
   }
 
-  @game.unmake(undo)
-  is_good
+  first = if plies >= plies_worth_ranking {
+    @best_defense(parries) else return false
+  } else {
+    killers[plies]
+  }
+
+  if @refusal(first) is none
+      and lands_on(first, parries)
+      and @is_lasting(first, plies, edit killers) {
+    return true
+  }
+
+  found = @first_parry(
+    parries,
+    (edit game, move) => move != first and game.is_lasting(move, plies, edit killers),
+  )
+  killers[plies] = found else return not is_deep and @winning_move() is not none
+  true
+}
+
+fn Game.is_lasting(edit self, move: Move, plies: u8, edit killers: Killers) -> Bool {
+  hint.no_inline()
+
+  undo = @make_legal(move)
+  is_lasting = match @winner() {
+    some(winner) => winner == undo.mover
+    none if plies == 1 => true
+    none if plies == 2 => @winning_move() is none
+    // allow(may-not-terminate): each call has fewer plies, so there are at most 255.
+    none => not @can_force(plies - 1, edit killers)
+  }
+
+  @unmake(undo)
+  is_lasting
+}
+
+// Every reply to a defense has to be searched, so this deep it pays to weigh up each defense first.
+const plies_worth_ranking = 6
+
+// What a threat of the defender's is worth, in replies that the attacker doesn't have.
+const threat_weight = 100
+
+// Returns the defense that seems to leave the least to search, or none if each loses within two
+// plies. No move may win at once.
+fn Game.best_defense(edit self, parries: Squares) -> Move? {
+  var best: Move? = none, best_score = Int.min_value()
+  _ = @first_parry(parries, (edit game, move) => {
+    undo = game.make_legal(move)
+    if game.winner() is none {
+      var score = -game.move_count()
+      if game.rules.goal is :road and score + threat_weight > best_score {
+        score += threat_weight * Int(game.threat() is not none)
+      }
+
+      if score > best_score and game.winning_move() is none { (best, best_score) = (move, score) }
+    }
+
+    game.unmake(undo)
+    false
+  })
+
+  best
 }

@@ -3,7 +3,7 @@ import towers { Board, Game, Player, Rules }
 import ./helpers { row_rules }
 import ./model { Model }
 import ./plain_search { plain_forced_win, plain_winning_line }
-import ./variants { move_for, random_game }
+import ./variants { move_for, played_game, random_game }
 
 const roads = Rules { ..row_rules(3), board: Board.rectangle(3, 3), goal: :road }
 
@@ -118,5 +118,15 @@ test "a win at once is the first listed move that wins, at any point in a game" 
     expect game.forced_win(1) == plain_forced_win(game, 1)
     if game.winner() is not none { break }
     _ = game.make(game.moves().get(rng.below(game.move_count())) else panic("it was counted"))
+  }
+}
+
+// Each setting is a board's columns and rows, and a depth that the plain search can manage there.
+test "the search agrees with the plain one in the middle of a game" (seed: u64) {
+  set_time_limit(120s)
+  var rng = random.new(seed)
+  for (columns, rows, max_plies) in [(3, 2, u8(7)), (3, 3, 5), (4, 4, 4), (5, 5, 3), (8, 3, 3)] {
+    game = played_game(edit rng, columns, rows)
+    expect game.forced_win(max_plies) == plain_forced_win(game, max_plies)
   }
 }

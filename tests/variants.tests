@@ -25,6 +25,30 @@ pub fn random_game(edit rng: random.Rng, max_side: Int) -> (Game, Model) {
   (Game.set_up(rules, drawing(model, letters), model.turn, captured), model)
 }
 
+// A position that random play reaches under small limits, where deeper wins are common and the
+// players may have any number of pieces left in hand. The game isn't over, unless it starts that
+// way.
+pub fn played_game(edit rng: random.Rng, columns: Int, rows: Int) -> Game {
+  model = random_model(edit rng, columns, rows)
+  rules = Rules {
+    board: Board.parse(drawing(model, _ => ".")),
+    pieces: u32(2 + rng.below(columns * rows)),
+    carry_limit: 1 + rng.below(4),
+    height_limit: 1 + rng.below(4),
+    overflow: model.overflow,
+    goal: model.goal,
+  }
+
+  var game = Game.new(rules)
+  for _ in 0..rng.below(4 * columns * rows) {
+    move = game.moves().get(rng.below(max(game.move_count(), 1))) else break
+    undo = game.make(move)
+    if game.winner() is not none { game.unmake(undo) }
+  }
+
+  game
+}
+
 fn random_model(edit rng: random.Rng, columns: Int, rows: Int) -> Model {
   height_limit = [1, 2, 3, 5, 9, 63, 1 + rng.below(63)][rng.below(7)]
   hole_chance = [0, 0, 20][rng.below(3)]
