@@ -1,8 +1,8 @@
 // Which moves might threaten a road, where the player to move can't make one at once.
 //
-// The move that would finish the road is either one that could be made now, or a spread of a tower
-// that the first move changes. One that could be made now isn't enough by itself, so the road has
-// to use a square that the first move gains.
+// The move that would finish the road is a spread of a tower that the first move changes, or the
+// placement of a piece that it returns to an empty hand, or else a move that could be made now.
+// That last isn't enough by itself, so its road has to use a square that the first move gains.
 part of game
 
 type Outlook {
@@ -12,6 +12,9 @@ type Outlook {
   // the far side, or brings it from the near side.
   early: road.Gaps,
   late: road.Gaps,
+
+  // A placement would finish the road, if overflow returned a piece to place.
+  awaits_a_piece: Bool,
 }
 
 fn Game.outlook(self) -> Outlook {
@@ -48,7 +51,8 @@ fn Game.outlook(self) -> Outlook {
     late.by_side[2 * axis + 1] = gaps.by_side[2 * axis + 1]
   }
 
-  Outlook { gaps, early, late }
+  awaits_a_piece = @rules.overflow == :returned and gaps.closing_squares() & @empty != 0
+  Outlook { gaps, early, late, awaits_a_piece }
 }
 
 // The squares that might threaten a road, by being gained on their own.
@@ -63,6 +67,7 @@ inline fn Outlook.threatening_placements(self) -> Squares {
 
 // It may pass a spread that doesn't threaten a road, but never turns down one that does.
 inline fn Game.could_threaten(self, outlook: Outlook, move: Move) -> Bool {
+  if outlook.awaits_a_piece { return true }
   (left, carried) = @tower(move.square()).split(move.carried())
 
   // The squares that the changed towers could be spread to.

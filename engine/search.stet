@@ -41,10 +41,10 @@ fn Game.can_force(edit self, plies: u8, edit killers: Killers) -> Bool {
   require plies > 0
 
   if @winning_move() is not none { return true }
-  if plies == 1 or (plies == 2 and @is_opponent_sure_of_a_safe_move()) { return false }
+  if plies == 1 { return false }
 
   // Where there's a quick win, finding it first saves trying other moves to the full depth.
-  if @can_force_soon(min(plies, 3), edit killers) { return true }
+  if @first_quick_win(min(plies, 3), edit killers) is not none { return true }
   if plies <= 3 { return false }
 
   killer = killers[plies]
@@ -55,6 +55,7 @@ fn Game.can_force(edit self, plies: u8, edit killers: Killers) -> Bool {
 
 // Returns the first listed move that forces a win, given that none wins at once.
 fn Game.first_forcing_move(edit self, plies: u8, edit killers: Killers) -> Move? {
+  if plies <= 3 { return @first_quick_win(plies, edit killers) }
   @first_parry(@parries(), (edit game, move) => game.is_forcing(move, plies, edit killers))
 }
 

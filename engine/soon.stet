@@ -8,15 +8,14 @@ inline fn Game.is_opponent_sure_of_a_safe_move(self) -> Bool {
   @rules.goal is :last_move or @placements(@turn.opponent()).count_ones() > @rules.carry_limit
 }
 
-// Whether the player to move can force a win in two or three plies, given that there's none in one.
-fn Game.can_force_soon(edit self, plies: u8, edit killers: Killers) -> Bool {
-  found = match @rules.goal {
+// Returns the first listed move that wins within two or three plies, given that none wins at once.
+fn Game.first_quick_win(edit self, plies: u8, edit killers: Killers) -> Move? {
+  if plies == 2 and @is_opponent_sure_of_a_safe_move() { return none }
+  match @rules.goal {
     :last_move => @first_trapping_move(plies, edit killers)
     :captures(target) => @first_capturing_move(target, plies, edit killers)
     :road => @first_threatening_move(plies, edit killers)
   }
-
-  found is not none
 }
 
 inline fn Game.first_trapping_move(edit self, plies: u8, edit killers: Killers) -> Move? {

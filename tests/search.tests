@@ -1,5 +1,5 @@
 import random
-import towers { Board, Game, Player, Rules }
+import towers { Board, Game, Overflow, Player, Rules }
 import ./helpers { row_rules }
 import ./model { Model }
 import ./plain_search { plain_forced_win, plain_winning_line }
@@ -26,6 +26,58 @@ test "a win can come from leaving the opponent only moves that lose" {
 test "there's no win in no moves, or in a game that's over" {
   expect Game.set_up(roads, "w w .\n. . .\n. . .").forced_win(0) is none
   expect Game.set_up(roads, "w w w\n. . .\n. . .", each(Player.all)).forced_win(255) is none
+}
+
+// The win within three plies in a road game, whose diagram has a slash between rows.
+fn quick_road(
+  sketch: Str,
+  turn: Player,
+  pieces: u32,
+  carry_limit: Int,
+  height_limit: Int,
+  overflow: Overflow,
+) -> Text? {
+  diagram = sketch.replace("/", "\n")
+  drawing = diagram.lines()
+    .map(row => row.words().map(cell => if cell == "#" { "#" } else { "." }).join(" "))
+  rules = Rules {
+    board: Board.parse(drawing.join("\n")),
+    pieces,
+    carry_limit,
+    height_limit,
+    overflow,
+    goal: :road,
+  }
+
+  game = Game.set_up(rules, diagram, turn)
+  expect game.forced_win(3) == plain_forced_win(game, 3)
+  (try game.forced_win(3)).move.text()
+}
+
+test "a move can threaten a road by returning a piece to an empty hand" {
+  expect quick_road(". b w w/w . b w/w b . ./w . b w", :white, 7, 1, 1, :returned) == "c4>"
+}
+
+// Random games seldom reach these, and each is missed if one part of the outlook is left out.
+test "a threat can be any pair of moves that makes a road" {
+  // The piece that's placed or moved then steps again.
+  expect quick_road("bw wb w/. . ./b # b", :white, 7, 1, 2, :returned) == "b2"
+  expect quick_road("w . . ./. . w b/w . b w", :white, 4, 2, 1, :returned) == "c2<"
+
+  // A top piece rides on the opponent's to a square that's further off.
+  expect quick_road("wwb . bw/. . ./w . b", :white, 8, 2, 51, :captured) == "a2"
+
+  // A long spread is one end of the road, or the other.
+  expect quick_road(". b bb ./bw . . #/bb w . ./# . w #", :black, 6, 8, 2, :returned) == "2a2+11"
+  expect quick_road("b bb . w/. ww . b/bw . w #/w b . #", :white, 17, 3, 3, :captured) == "2b3>11"
+
+  // The pieces that the first move leaves behind finish it.
+  wide = ". bbbbwb b bwb b b . b/w . wwb . bw w . ww/b w w bw b bbww . b/b b w wb w w wb b"
+  expect quick_road(wide, :black, 30, 2, 20, :returned) == "2b4>"
+}
+
+test "a placement can take the last square that the defender could wait on" {
+  expect quick_road("bwbwb wb #/wb . bw/# w #", :white, 14, 1, 17, :captured) == "b2"
 }
 
 // The definition of a forced win, on the model.
