@@ -1,3 +1,5 @@
+import random
+import /tests/variants { played_game, random_game }
 import ./board { Board }
 
 const notched = Rules {
@@ -33,4 +35,68 @@ test "a diagram that breaks the rules is refused" {
   expect Game.set_up(notched, "# . .\n. wbwb .") fails :too_tall(1)
   expect Game.set_up(notched, "# bbb bbb\n. . .") fails :too_many_pieces(:black)
   expect Game.set_up(notched, "# w .\n. . .", captured: [5, 0]) fails :too_many_pieces(:white)
+}
+
+// Whether a move makes a road for the player who makes it.
+fn Game.makes_a_road(edit self, move: Move) -> Bool {
+  undo = @make(move)
+  is_road = @sides.are_joined_by(@tops(undo.mover))
+  @unmake(undo)
+  is_road
+}
+
+fn Game.has_a_road_to_make(edit self) -> Bool { @moves().any(move => @makes_a_road(move)) }
+
+// Road games that aren't over, in which the player to move can't win at once.
+fn quiet_road_games(seed: u64) -> List<Game> {
+  var rng = random.new(seed), games = List<Game>()
+  for start in [
+    random_game(edit rng, 4).0,
+    played_game(edit rng, 3 + rng.below(4), 2 + rng.below(5)),
+  ] {
+    var game = copy start
+    for _ in 0..4 {
+      if game.rules.goal is not :road or game.winner() is not none { break }
+      if game.winning_move() is none { games.push(game) }
+      _ = game.make(game.moves().get(rng.below(game.move_count())) else panic("it was counted"))
+    }
+  }
+
+  games
+}
+
+// This sees a wrong outlook far more often than a search does, since few threats are wins.
+test "a move that the outlook rules out threatens no road" (seed: u64) {
+  set_time_limit(120s)
+  var games = quiet_road_games(seed)
+  for edit game in games {
+    outlook = game.outlook()
+    for move in game.moves() {
+      is_passed = if move.is_placement() {
+        board.has(outlook.threatening_placements(), move.square())
+      } else {
+        game.could_threaten(outlook, move)
+      }
+
+      if is_passed { continue }
+      var after = copy game
+      _ = after.make(move)
+      after.turn = game.turn
+      expect not after.has_a_road_to_make()
+    }
+  }
+}
+
+test "a move that misses the parries leaves the opponent a win" (seed: u64) {
+  set_time_limit(120s)
+  var games = quiet_road_games(seed)
+  for edit game in games {
+    parries = game.parries()
+    for move in game.moves() {
+      if lands_on(move, parries) { continue }
+      undo = game.make(move)
+      expect game.winner() == game.turn or game.has_a_road_to_make()
+      game.unmake(undo)
+    }
+  }
 }
