@@ -76,8 +76,8 @@ fn Game.fault_in(self, move: Move) -> IllegalMove {
 // Makes a move, and returns what `unmake` needs to take it back. An illegal move changes nothing.
 pub inline fn Game.make(edit self, move: Move) -> Undo fails IllegalMove {
   claim never allocates
-  tested claim fails == ((old self).refusal(move) is not none)
-  tested claim if fails { identical(self, old self) }
+  claim fails == ((old self).refusal(move) is not none)
+  claim if fails { identical(self, old self) }
   tested claim if (old self).is_sound() { @is_sound() }
 
   if @is_won() { fail :game_is_over }

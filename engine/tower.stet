@@ -75,16 +75,17 @@ pub inline fn Tower.with_top_of(self, source: Tower, count: Height) -> Tower {
   require source.has_at_least(count), @word >> (max_height - count) <= 1
   claim is_stacked(result, self, source, count)
 
-  whole = @with_pieces(source.word, count)
-  proof height_after_shift(whole, self, count)
-  whole
+  @with_pieces(source.word, count)
 }
 
 // Returns this tower with the lowest `count` bits of `owners` put on it as pieces.
 internal inline fn Tower.with_pieces(self, owners: u64, count: Height) -> Tower {
   proved require @word <= u64.max_value() >> count
+  claim is_stacked(result, self, of_owners(owners, count), count)
 
-  Tower { word: (@word << count) | (owners & ((u64(1) << count) - 1)) }
+  whole = Tower { word: (@word << count) | (owners & ((u64(1) << count) - 1)) }
+  proof height_after_shift(whole, self, count)
+  whole
 }
 
 pub inline fn Tower.with_piece(self, owner: Player) -> Tower {
