@@ -70,7 +70,7 @@ pub fn Game.is_same_position(self, other: Game) -> Bool {
 }
 
 // Changes a tower and its bit in both bitboards.
-inline fn Game.set_tower(edit self, square: Square, stack: Tower) {
+fn Game.set_tower(edit self, square: Square, stack: Tower) {
   others = ~board.only(square)
   @towers[square] = stack
   @empty = (@empty & others) | (u64(Int(stack.is_empty())) << square)

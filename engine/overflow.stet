@@ -29,31 +29,35 @@ inline fn Room.fits(self, base: Tower, count: Lift) -> Bool {
 
 inline fn Room.is_within_carry(self, count: Lift) -> Bool { @words[count] != 0 }
 
-// Makes the drops that `spread` has left, starting on the ray's own square. The overflow comes off
-// first, so that a tower never needs more than its word. It's all from the tower that was there,
-// since the dropped pieces came from one that was within the limit.
+// Returns the bottom pieces of a tower that a drop would push out, where it doesn't fit. They're
+// never the dropped ones, which came from a tower that was within the limit.
+inline fn Game.spill_from(self, base: Tower, count: Lift) -> Tower {
+  base.split(@rules.height_limit - count).0
+}
+
+// Makes the drops that `spread` has left, starting on the ray's own square.
 fn Game.finish_with_overflow(edit self, first: Ray, carried: u64, mask: DropMask) -> Spills {
   hint.no_inline()
 
-  var spills: Spills = 0, ray = first, owners = carried
+  var spills: Spills = 0, ray = first, owners = carried, lost = [0; 2]
   drops.each_drop(mask, count => {
     square = board.start_of(ray)
-    var base = @tower(square)
+    base = @tower(square)
+    owners = owners.rotate_left(count)
     spills <<= spill_bits
-    if not @room.fits(base, count) {
-      (spill, kept) = base.split(@rules.height_limit - count)
-      edit pool = @pool()
-      pool[0] += u32(spill.count(:white))
-      pool[1] += u32(spill.count(:black))
+    if @room.fits(base, count) {
+      @cover(square, base, base.with_pieces(owners, count))
+    } else {
+      spill = @spill_from(base, count)
       spills |= spill.word
-      base = kept
+      for index, player in Player.all { lost[index] += spill.count(player) }
+      @cover(square, base, base.with_pieces_cut_to(owners, count, @rules.height_limit))
     }
 
-    owners = owners.rotate_left(count)
-    @set_tower(square, base.with_top_of(tower.of_owners(owners, count), count))
     ray = board.advance(ray)
   })
 
+  for index, edit pieces in @pool() { pieces += u32(lost[index]) }
   spills
 }
 
@@ -63,19 +67,18 @@ fn Game.put_back(edit self, move: Move, spills: Spills) {
   hint.no_inline()
 
   step = move.direction().step
-  var rest = spills, square = move.square() + move.distance() * step
+  var rest = spills, square = move.square() + move.distance() * step, lost = [0; 2]
   while rest != 0 {
     if tower.of_word(rest % (1 << spill_bits)) is some(spill) {
-      kept = @tower(square)
-      if square != move.target() { @towers[square] = spill.with_top_of(kept, kept.height()) }
-      edit pool = @pool()
-      pool[0] -= u32(spill.count(:white))
-      pool[1] -= u32(spill.count(:black))
+      if square != move.target() { @towers[square] = @tower(square).on_top_of(spill) }
+      for index, player in Player.all { lost[index] += spill.count(player) }
     }
 
     rest >>= spill_bits
     square -= step
   }
+
+  for index, edit pieces in @pool() { pieces -= u32(lost[index]) }
 }
 
 // The counts that overflow is added to.

@@ -168,7 +168,7 @@ inline fn Game.place(edit self, square: Square) {
   @hands[Int(@turn)] -= 1
 }
 
-// Neither this nor `land` branches on a top, since tops are hard to predict. An empty tower's word
+// Neither this nor `cover` branches on a top, since tops are hard to predict. An empty tower's word
 // ends like one that black tops, so white's bitboard changes just where a word's last bit does.
 inline fn Game.spread(edit self, move: Move, source: Tower, target: Tower) -> Spills {
   from = move.square()
@@ -179,7 +179,7 @@ inline fn Game.spread(edit self, move: Move, source: Tower, target: Tower) -> Sp
 
   // Most spreads go one square, and need no loop.
   if move.distance() == 1 and @room.fits(target, move.carried()) {
-    @land(move.target(), target, source.word, move.carried())
+    @cover(move.target(), target, target.with_pieces(source.word, move.carried()))
     return 0
   }
 
@@ -195,7 +195,7 @@ inline fn Game.spread(edit self, move: Move, source: Tower, target: Tower) -> Sp
     }
 
     owners = owners.rotate_left(count)
-    @land(board.start_of(ray), base, owners, count)
+    @cover(board.start_of(ray), base, base.with_pieces(owners, count))
     rest >>= count
     if rest == 0 { return 0 }
     ray = board.advance(ray)
@@ -203,13 +203,11 @@ inline fn Game.spread(edit self, move: Move, source: Tower, target: Tower) -> Sp
   }
 }
 
-// Drops `count` pieces on `base`, which is the tower on this square.
-inline fn Game.land(edit self, square: Square, base: Tower, owners: u64, count: Lift) {
-  proved require base.word <= u64.max_value() >> count
-
-  @towers[square] = base.with_pieces(owners, count)
+// Replaces `base`, which is the tower on this square, with one that isn't empty.
+inline fn Game.cover(edit self, square: Square, base: Tower, stack: Tower) {
+  @towers[square] = stack
   @empty &= ~board.only(square)
-  @white_tops ^= ((base.word ^ owners) & 1) << square
+  @white_tops ^= ((base.word ^ stack.word) & 1) << square
 }
 
 // Starts the history from the position and the rules that decide what a move does, so that another

@@ -88,6 +88,30 @@ internal inline fn Tower.with_pieces(self, owners: u64, count: Height) -> Tower 
   whole
 }
 
+// Like `with_pieces`, where that would make a tower of at least `height`. Any pieces below the top
+// `height` fall out of the word.
+internal inline fn Tower.with_pieces_cut_to(
+  self,
+  owners: u64,
+  count: Height,
+  height: Height,
+) -> Tower {
+  claim result.height() == height and every depth in 0..64 {
+    depth >= height
+      or owner_bit(result, depth)
+        == if depth < count { (owners >> depth) & 1 == 1 } else { owner_bit(self, depth - count) }
+  } by bits
+
+  of_owners((@word <<% count) | (owners & ((u64(1) << count) - 1)), height)
+}
+
+// Returns `lower` with all of this tower put on it, which has to fit in the word.
+internal inline fn Tower.on_top_of(self, lower: Tower) -> Tower {
+  require lower.word <= u64.max_value() >> @height()
+
+  lower.with_pieces(@word, @height())
+}
+
 pub inline fn Tower.with_piece(self, owner: Player) -> Tower {
   @with_top_of(Tower.single(owner), 1)
 }

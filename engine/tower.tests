@@ -43,3 +43,9 @@ test "text that isn't a tower is refused" {
   expect Tower.parse(each("", "wx", "..", "W")) is none
   expect Tower.parse("w".repeat(64)) is none
 }
+
+test "a full tower takes pieces on top, and loses as many from the bottom" {
+  full = Tower.parse("bw" + "b".repeat(61)) else panic("63 pieces fit")
+  expect "{full.with_pieces_cut_to(0b01, 2, 63)}" == "b".repeat(61) + "wb"
+  expect "{tower_of([:black, :white]).with_pieces_cut_to(0b1, 1, 2)}" == "wb"
+}
