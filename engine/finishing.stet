@@ -10,11 +10,10 @@ fn Game.winning_move(edit self) -> Move? {
   match @rules.goal {
     :last_move => {
       if not board.are_in_line(escapes) { return none }
-      @first_win(escapes, 0, (_, _) => false, _ => false)
+      @first_win(escapes, 0, (_, _) => false, (_, _) => false)
     }
     :road => {
-      sides = @sides
-      gaps = sides.gaps(@tops(mover))
+      gaps = @sides.gaps(@tops(mover))
       closing = gaps.closing_squares()
       @first_win(
         escapes,
@@ -27,35 +26,39 @@ fn Game.winning_move(edit self) -> Move? {
             gaps.could_be_closed_by(landing)
           }
         },
-        tops => sides.might_be_joined_by(tops),
+        (game, move) => game.sides.might_be_joined_by(game.tops_after(move)),
       )
     }
     :captures(target) => {
       // Each piece that's carried pushes at most one out.
       needed = target - @captured(mover.opponent())
-      @first_win(escapes, 0, (lifted, _) => needed <= lifted.height(), _ => true)
+      empty = @empty
+      @first_win(
+        escapes,
+        0,
+        (lifted, landing) => needed <= lifted.height() and landing & ~empty != 0,
+        (game, move) => needed <= move.carried() and needed <= game.opponents_spilled_by(move),
+      )
     }
   }
 }
 
 // The opponent has a move unless pieces land on all of `escapes`. The other three say what might
-// reach the goal: a placement on one of `closing`, a spread as `first_move` describes it, and one
-// that leaves the mover these tops. They may pass a move that doesn't reach it, but never turn down
-// one that does.
+// reach the goal: a placement on one of `closing`, some spreads as `first_move` describes them, and
+// then one of those. They may pass a move that doesn't reach it, but never turn down one that does.
 inline fn Game.first_win(
   edit self,
   escapes: Squares,
   closing: Squares,
   could_reach_goal: fn(Tower, Squares) -> Bool,
-  could_be_goal: fn(Squares) -> Bool,
+  could_be_goal: fn(Game, Move) -> Bool,
 ) -> Move? {
   @first_move(
     if escapes.count_ones() > 1 { closing } else { everywhere },
     (lifted, landing) => escapes & ~landing == 0 or could_reach_goal(lifted, landing),
     (edit game, move) => {
       could_trap = escapes & ~move.landing() == 0
-      (move.is_placement() or could_trap or could_be_goal(game.tops_after(move)))
-        and game.wins_at_once(move)
+      (move.is_placement() or could_trap or could_be_goal(game, move)) and game.wins_at_once(move)
     },
   )
 }
@@ -106,6 +109,17 @@ inline fn Game.tops_after(self, move: Move) -> Squares {
   })
 
   tops
+}
+
+// How many of the opponent's pieces a legal spread would push out.
+inline fn Game.opponents_spilled_by(self, move: Move) -> Int {
+  var spilled = 0
+  @each_landing(move, (square, count, _) => {
+    base = @tower(square)
+    if not @room.fits(base, count) { spilled += @spill_from(base, count).count(@turn.opponent()) }
+  })
+
+  spilled
 }
 
 // Calls visit with each square that a legal spread would land on, the number of pieces that it

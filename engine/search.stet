@@ -134,19 +134,26 @@ const threat_weight = 100
 fn Game.best_defense(edit self, parries: Squares) -> Move? {
   var best: Move? = none, best_score = Int.min_value()
   _ = @first_parry(parries, (edit game, move) => {
-    undo = game.make_legal(move)
-    if game.winner() is none {
-      var score = -game.move_count()
-      if game.rules.goal is :road and score + threat_weight > best_score {
-        score += threat_weight * Int(game.threat() is not none)
-      }
-
-      if score > best_score and game.winning_move() is none { (best, best_score) = (move, score) }
-    }
-
-    game.unmake(undo)
+    if game.score_above(best_score, move) is some(score) { (best, best_score) = (move, score) }
     false
   })
 
   best
+}
+
+// Returns a defense's score, unless it's no higher than `floor` or loses within two plies.
+fn Game.score_above(edit self, floor: Int, defense: Move) -> Int? {
+  hint.no_inline()
+
+  undo = @make_legal(defense)
+  replies = @move_count()
+  is_open = replies > 0
+  var score = -replies
+  if is_open and @rules.goal is :road and score + threat_weight > floor {
+    score += threat_weight * Int(@threat() is not none)
+  }
+
+  is_better = is_open and score > floor and @winning_move() is none
+  @unmake(undo)
+  if is_better { score } else { none }
 }
