@@ -61,9 +61,9 @@ test "moves are listed in a fixed order, and can be counted or picked from any p
   var rest = game.moves(), taken = 0
   for _ in 0..6 {
     left = expected[min(taken, expected.size)..]
-    expect (copy rest).count() == left.size
+    expect rest.count() == left.size and rest.first() == left.first()
     for index in [-1, 0, 1, rng.below(left.size + 1), left.size - 1, left.size, Int.max_value()] {
-      expect (copy rest).get(index) == left.get(index)
+      expect rest.get(index) == left.get(index)
     }
 
     for _ in 0..1 + rng.below(1 + left.size / 2) {
