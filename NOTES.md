@@ -22,5 +22,7 @@ SPEC.md describes a family of games, and leaves these rules open. Each has the a
 - A road's squares touch along an edge, and its sides are those of the board's rectangle, even if a side is all holes. On a board that's one square across, a road has to run its length.
 - A goal of captures is never reached if overflow is returned.
 - Spreads are different moves if they differ in their start, direction or drops, even where overflow leaves the same position.
+- The order of the moves is fixed, so a seeded game always plays out alike. Placements come first, by square. Spreads follow by square, then up, right, down and left, then by distance, and then by drop mask.
+- Of several quickest wins, `forced_win` gives the one whose move is listed first.
 - A forced win has an even number of plies if all of the defender's last moves lose at once. A game that's over has no forced win.
 - An Undo also fits a copy of its game, or a game with the same start and moves.

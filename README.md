@@ -60,7 +60,7 @@ Moves are written as in Tak, with a1 at the bottom left. `c3` is a placement, an
 
 | Call | What it does |
 |-|-|
-| `moves()`, `move_count()` | Lists the legal moves, or counts them. You may make and unmake moves while you loop over the list |
+| `moves()`, `move_count()` | Lists the legal moves, or counts them. You may make and unmake moves while you loop over the list. `moves().get(n)` picks one without listing those before it |
 | `make(move)` | Makes a move and returns its Undo. An illegal move fails with the reason, which `refusal(move)` gives beforehand |
 | `unmake(undo)` | Takes back the latest move, as far back as you've kept Undos. Any other Undo panics, and `is_latest(undo)` tests for that |
 | `winner()` | The winner, or none while the game goes on |
@@ -73,22 +73,26 @@ Moves are written as in Tak, with a1 at the bottom left. `c3` is a placement, an
 
 ## Speed
 
-A tower is a u64 with a bit for each piece's owner and a marker bit beyond the last, so white, black, black is `0b1_011`. A move is 16 bits, 8 of which are a drop mask from a table that's made at build time. A Game is a plain value of under 1 KB.
+A tower is a u64 with a bit for each piece's owner and a marker bit beyond the last, so white, black, black is `0b1_011`. A move is 16 bits, 8 of which are a drop mask from a table that's made at build time. A Game is a plain value of about 1 KB, an Undo is 56 bytes, and a list of moves takes 2 KB of the stack.
 
-These are from bench/main.stet, on one core of a recent x86-64 server:
+These are from bench/main.stet and bench/trial.stet, on one core of a recent x86-64 server:
 
 | Work | Speed |
 |-|-|
-| Listing, making and unmaking moves, 5 by 5 | 40 to 75 million moves a second |
-| The same, 8 by 8 with every tower 63 high | 35 million moves a second |
-| Searching 5 plies deep, in a 5 by 5 road game | 0.7 ms a position |
-| Searching 7 plies deep, 4 by 4 | 3 ms a position |
+| Listing, making and unmaking moves, 5 by 5 | 100 million moves a second |
+| The same, 8 by 8 with every tower 63 high | 26 million moves a second |
+| Playing random games and unmaking them, 4 by 4 to 8 by 8 | 13 million plies a second |
+| Searching 5 plies deep, in a 5 by 5 road game | 0.15 ms a position |
+| The same, 7 plies deep | 2.5 ms a position |
+| Searching 9 plies deep, 4 by 4 to the last move | 1 ms a position |
 
-A search's time grows exponentially with its depth, and it has no time limit of its own.
+`make` doesn't look for a road. That's left until you ask for the winner or the moves, or make another move.
+
+A search's time grows exponentially with its depth, and it has no time limit of its own. `winning_line` plays a win out with a plainer search than `forced_win` finds it with, and can take several times as long.
 
 ## What's proved
 
-- Cutting a tower in two, or putting some pieces of one on another, loses no piece and keeps their order. That a spread cuts in the right places is only tested.
+- Cutting a tower in two, or putting some pieces of one on another, loses no piece and keeps their order. A tower that overflows keeps its top pieces in order. That a spread cuts in the right places, and where the overflow goes, is only tested.
 - `make` refuses just the moves that `refusal` objects to, and a refused move changes nothing. That `refusal` follows the game's rules is only tested.
 - `moves`, `move_count`, `make`, `unmake`, `winner` and `forced_win` never allocate.
 - One step of the search for a road reaches just a square's four neighbors, and never wraps around an edge.
@@ -100,7 +104,8 @@ The tests compare the package with a plain model that keeps lists of pieces, on 
 - Each player's pieces on the board, in hand and captured add up to the starting number, no tower is too tall, and the bitboards match the towers.
 - Carried pieces land in order, and the right ones overflow.
 - Unmaking a move restores the whole position.
-- Every legal move is listed exactly once. The drop masks are checked for every carry and distance.
-- The winner is right, and the search finds exactly the forced wins that trying every move finds.
+- Every legal move is listed exactly once, in a fixed order, and an illegal one is refused for the right reason. The drop masks are checked for every carry and distance.
+- The winner is right, and the search finds exactly the forced wins that trying every move finds. It picks the same move and line as a plain search does.
+- A move that the search skips as no threat of a road isn't one, and one that it skips as no answer to a threat does lose.
 
 Indexes and sums that aren't proved safe are checked at run time. So is each Undo, against a 64-bit hash of the game so far.

@@ -121,7 +121,7 @@ fn run_round(variant: Variant, edit rng: random.Rng, edit times: Times) {
 }
 
 fn main() {
-  rounds = if Env.args() is [count] { count.to_int() else panic("that isn't a number") } else { 10 }
+  rounds = if Env.args() is [count] { count.to_int() else panic("that isn't a number") } else { 3 }
   var total = Times {}
   for variant in variants() {
     var rng = random.new(1), times = Times {}
