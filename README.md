@@ -79,9 +79,9 @@ These are from bench/main.stet and bench/trial.stet, on one core of a recent x86
 
 | Work | Speed |
 |-|-|
-| Listing, making and unmaking moves, 5 by 5 | 100 million moves a second |
-| The same, 8 by 8 with every tower 63 high | 26 million moves a second |
-| Playing random games and unmaking them, 4 by 4 to 8 by 8 | 13 million plies a second |
+| Listing, making and unmaking moves, 5 by 5 | 110 million moves a second |
+| The same, 8 by 8 with every tower 63 high | 30 million moves a second |
+| Playing random games and unmaking them, 4 by 4 to 8 by 8 | 14 million plies a second |
 | Searching 5 plies deep, in a 5 by 5 road game | 0.15 ms a position |
 | The same, 7 plies deep | 2.5 ms a position |
 | Searching 9 plies deep, 4 by 4 to the last move | 1 ms a position |

@@ -136,8 +136,6 @@ inline fn Game.each_landing(self, move: Move, visit: fn(Square, Lift, Bool)) {
 }
 
 fn Game.wins_at_once(edit self, move: Move) -> Bool {
-  hint.no_inline()
-
   undo = @make_legal(move)
   has_won = @winner() == undo.mover
   @unmake(undo)

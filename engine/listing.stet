@@ -43,7 +43,6 @@ pub Moves is Iterator {
 
     var at = @at
     if at >= @end {
-      hint.cold_path()
       if @placements | @sources == 0 { return none }
       @refill()
       at = 0
@@ -55,9 +54,7 @@ pub Moves is Iterator {
 }
 
 // Starts a new batch, with all the placements and the spreads of as many towers as fit.
-fn Moves.refill(edit self) {
-  hint.no_inline()
-
+simd fn Moves.refill(edit self) {
   var end: BatchIndex = @placements.count_ones(), sources = @sources
   for edit code in @batch[..end] {
     code = Move.place(@placements.trailing_zeros()).code

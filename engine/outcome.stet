@@ -1,8 +1,6 @@
 // How a game ends.
 part of game
 
-import hint
-
 // Returns the winner, or none if the game goes on. It's over exactly when there are no legal moves.
 pub inline fn Game.winner(self) -> Player? {
   claim never allocates
@@ -11,18 +9,14 @@ pub inline fn Game.winner(self) -> Player? {
   if @placements(@turn) | @sources(@turn) != 0 { none } else { @turn.opponent() }
 }
 
-// Whether a player has reached the goal. All but the first test is kept out of a caller's loop.
+// Whether a player has reached the goal. All but the first test is kept out of a caller's loop, by
+// being `simd`.
 inline fn Game.is_won(self) -> Bool {
   if @is_known_open { return false }
-  hint.cold_path()
   @has_goal_winner()
 }
 
-fn Game.has_goal_winner(self) -> Bool {
-  hint.no_inline()
-
-  @goal_winner() is not none
-}
+simd fn Game.has_goal_winner(self) -> Bool { @goal_winner() is not none }
 
 inline fn Game.goal_winner(self) -> Player? {
   if @is_known_open or not @is_near_goal() { none } else { @find_goal_winner() }
@@ -39,8 +33,6 @@ inline fn Game.is_near_goal(self) -> Bool {
 
 // A move can reach the goal for either player. If it does for both, the one who made it wins.
 fn Game.find_goal_winner(self) -> Player? {
-  hint.no_inline()
-
   mover = @turn.opponent()
   if @has_reached_goal(mover) { mover } else if @has_reached_goal(@turn) { @turn } else { none }
 }

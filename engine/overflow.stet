@@ -1,5 +1,5 @@
 // Pieces that a spread pushes out of the bottom of a tower. That's rare, so it's kept out of the
-// code that callers inline.
+// code that callers inline. That's what `simd` is for here, since such a function isn't inlined.
 part of game
 
 // The word of the tower that overflowed from each square of a spread, or 0 where none did. They
@@ -36,9 +36,7 @@ inline fn Game.spill_from(self, base: Tower, count: Lift) -> Tower {
 }
 
 // Makes the drops that `spread` has left, starting on the ray's own square.
-fn Game.finish_with_overflow(edit self, first: Ray, carried: u64, mask: DropMask) -> Spills {
-  hint.no_inline()
-
+simd fn Game.finish_with_overflow(edit self, first: Ray, carried: u64, mask: DropMask) -> Spills {
   var spills: Spills = 0, ray = first, owners = carried, lost = [0; 2]
   drops.each_drop(mask, count => {
     square = board.start_of(ray)
@@ -63,9 +61,7 @@ fn Game.finish_with_overflow(edit self, first: Ray, carried: u64, mask: DropMask
 
 // Slides a spread's overflow back under the towers, once its own pieces have been picked up. The
 // target's tower has already been restored whole.
-fn Game.put_back(edit self, move: Move, spills: Spills) {
-  hint.no_inline()
-
+simd fn Game.put_back(edit self, move: Move, spills: Spills) {
   step = move.direction().step
   var rest = spills, square = move.square() + move.distance() * step, lost = [0; 2]
   while rest != 0 {

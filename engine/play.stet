@@ -60,8 +60,6 @@ inline fn Game.can_spread(self, move: Move) -> Bool {
 
 // Says what's wrong with a move that can't be made.
 fn Game.fault_in(self, move: Move) -> IllegalMove {
-  hint.no_inline()
-
   if not @rules.board.has(move.square()) { return :off_board }
   if move.is_placement() {
     return if @in_hand(@turn) == 0 { :hand_is_empty } else { :square_is_taken }
@@ -118,10 +116,7 @@ pub inline fn Game.unmake(edit self, undo: Undo) {
       @towers[board.start_of(ray)] = @tower(board.start_of(ray)).split(count).0
     })
 
-    if undo.spills != 0 {
-      hint.cold_path()
-      @put_back(undo.move, undo.spills)
-    }
+    if undo.spills != 0 { @put_back(undo.move, undo.spills) }
   }
 }
 
@@ -189,10 +184,7 @@ inline fn Game.spread(edit self, move: Move, source: Tower, target: Tower) -> Sp
   var owners = source.word.rotate_right(move.carried()), rest = u64(move.drop_mask())
   loop {
     count = rest.trailing_zeros() + 1
-    if not @room.fits(base, count) {
-      hint.cold_path()
-      return @finish_with_overflow(ray, owners, u8(rest))
-    }
+    if not @room.fits(base, count) { return @finish_with_overflow(ray, owners, u8(rest)) }
 
     owners = owners.rotate_left(count)
     @cover(board.start_of(ray), base, base.with_pieces(owners, count))

@@ -63,8 +63,6 @@ fn Game.first_forcing_move(edit self, plies: u8, edit killers: Killers) -> Move?
 fn Game.is_forcing(edit self, move: Move, plies: u8, edit killers: Killers) -> Bool {
   require plies > 1
 
-  hint.no_inline()
-
   undo = @make_legal(move)
   is_forcing = @goal_winner() is none and not @can_last(plies - 1, edit killers)
   @unmake(undo)
@@ -108,8 +106,6 @@ inline fn Game.can_last(edit self, plies: u8, edit killers: Killers) -> Bool {
 }
 
 fn Game.is_lasting(edit self, move: Move, plies: u8, edit killers: Killers) -> Bool {
-  hint.no_inline()
-
   undo = @make_legal(move)
   is_lasting = match @winner() {
     some(winner) => winner == undo.mover
@@ -143,8 +139,6 @@ fn Game.best_defense(edit self, parries: Squares) -> Move? {
 
 // Returns a defense's score, unless it's no higher than `floor` or loses within two plies.
 fn Game.score_above(edit self, floor: Int, defense: Move) -> Int? {
-  hint.no_inline()
-
   undo = @make_legal(defense)
   replies = @move_count()
   is_open = replies > 0
