@@ -205,7 +205,8 @@ inline fn Game.cover(edit self, square: Square, base: Tower, stack: Tower) {
 // Starts the history from the position and the rules that decide what a move does, so that another
 // game's Undo doesn't match.
 fn Game.restart_history(edit self) {
-  @history = mix(@rules.board.squares, u64(@rules.height_limit))
+  @history = mix(0, @rules.board.squares)
+  @history = mix(@history, u64(@rules.height_limit))
   @history = mix(@history, u64(Int(@rules.overflow)))
   @history = mix(@history, u64(Int(@turn)))
   for stack in @towers { @history = mix(@history, stack.word) }

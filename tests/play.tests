@@ -92,3 +92,12 @@ test "an Undo doesn't fit a game whose overflow went elsewhere" {
   _ = play(edit game, "a1>")
   expect not game.is_latest(play(edit other, "a1>"))
 }
+
+// The hole's bit and the height limit's lowest once canceled out in the hash of the start.
+test "an Undo doesn't fit a game with another board and height limit" {
+  rules = Rules { ..row_rules(5), board: Board.rectangle(5, 5) }
+  holed = Board.parse(". . . # .\n" + ". . . . .\n".repeat(4))
+  var game = Game.new(rules), other = Game.new(Rules { ..rules, board: holed, height_limit: 5 })
+  _ = play(edit game, "a1")
+  expect not game.is_latest(play(edit other, "a1"))
+}
