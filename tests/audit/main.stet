@@ -1,10 +1,15 @@
 // Compares `forced_win` with answers that are found another way, deeper and on larger boards than
 // an unoptimized test can manage. test/audit.sh builds and runs it.
+import random
 import towers { Board, ForcedWin, Game, Goal, Overflow, Rules }
+import /tests/plain_search { plain_forced_win }
+import ./drawn { GoalKind }
 import ./solved
 
+const deepest = 9
+
 // How many answers were compared, by the length of the win. Those with no win are at 0.
-type Tally { by_plies: [Int; 16] = [0; 16] }
+type Tally { by_plies: [Int; deepest + 1] = [0; deepest + 1] }
 
 // A win is also found with no ply to spare, and isn't found with one too few.
 fn Tally.compare(edit self, game: Game, max_plies: u8, expected: ForcedWin?) {
@@ -36,10 +41,11 @@ fn describe(win: ForcedWin?) -> Text {
 }
 
 // A comparison that met no wins of some length would say nothing about those.
-fn Tally.report(self, title: Str, max_plies: u8, fewest: Int) {
-  counts = @by_plies[..=max_plies]
-  Console.print("{title}: {counts}")
-  if counts.any(count => count < fewest) { panic("each length needs {fewest} positions") }
+fn Tally.report(self, title: Str, lengths: [Int], fewest: Int) {
+  Console.print("{title}: {@by_plies}")
+  if lengths.any(plies => @by_plies[plies] < fewest) {
+    panic("that needs {fewest} wins of each of the lengths {lengths}")
+  }
 }
 
 // A drawing has a slash between its rows.
@@ -50,12 +56,12 @@ fn small_game(
   height_limit: Int,
   overflow: Overflow,
   goal: Goal,
+  captured: [u32; 2] = [0, 0],
 ) -> Game {
-  board = Board.parse(drawing.replace("/", "\n"))
-  Game.new(Rules { board, pieces, carry_limit, height_limit, overflow, goal })
+  diagram = drawing.replace("/", "\n")
+  rules = Rules { board: Board.parse(diagram), pieces, carry_limit, height_limit, overflow, goal }
+  Game.set_up(rules, diagram, :white, captured)
 }
-
-const solved_plies = 9
 
 fn compare_solved_games(effort: Int) {
   games = [
@@ -70,18 +76,66 @@ fn compare_solved_games(effort: Int) {
     small_game(". . ./. . ./. . .", 3, 3, 3, :returned, :road),
     small_game("# . ./. . ./. . #", 4, 2, 2, :captured, :road),
     small_game(". . . ./. . . ./. . . .", 3, 1, 1, :returned, :road),
+
+    // Few road games have a win in four plies, and this is one.
+    small_game(". # ./. . ./. # .", 5, 1, 3, :returned, :road, captured: [0, 3]),
   ]
 
   var tally = Tally {}
   for start in games {
-    for index, (game, win) in solved.solve(start, solved_plies) {
+    for index, (game, win) in solved.solve(start, deepest) {
       // Wins of an even length are rare, so none of those is passed over.
       is_even = win is some(found) and found.plies % 2 == 0
-      if is_even or index % max_effort < effort { tally.compare(game, solved_plies, win) }
+      if is_even or index % max_effort < effort { tally.compare(game, deepest, win) }
     }
   }
 
-  tally.report("Solved games", solved_plies, 200)
+  tally.report("Solved games", [1, 2, 3, 4, 5, 6, 7, 8, 9], 200)
+}
+
+// Each setting is a board's columns and rows, a depth, and how many games the plain search can
+// manage there for a unit of effort.
+const deep_settings = [
+  (3, 3, u8(9), 150),
+  (4, 4, 7, 200),
+  (6, 3, 7, 200),
+  (5, 5, 7, 80),
+  (6, 6, 5, 400),
+  (8, 8, 5, 100),
+  (8, 8, 3, 4000),
+]
+
+fn compare_deep_searches(edit rng: random.Rng, effort: Int) {
+  for (columns, rows, max_plies, games) in deep_settings {
+    var tally = Tally {}
+    for kind in GoalKind.all {
+      for _ in 0..games * effort {
+        positions = drawn.random_play(edit rng, columns, rows, kind)
+        game = rng.choice(positions.last_items(max_plies + 1)) else continue
+        tally.compare(game, max_plies, plain_forced_win(game, max_plies))
+      }
+    }
+
+    tally.report("{columns} by {rows}, to {max_plies} plies", [Int(max_plies)], 3)
+  }
+}
+
+const even_plies = 6
+
+// Plays on until a player is trapped, and searches from the other player's turns before that.
+fn compare_even_wins(edit rng: random.Rng, kind: GoalKind, effort: Int) {
+  var tally = Tally {}
+  for _ in 0..500_000 * effort {
+    positions = drawn.random_play(edit rng, 2 + rng.below(4), 2 + rng.below(3), kind)
+    if positions.last() is some(last) and drawn.is_trapped(last) {
+      for back in 2..=min(even_plies, positions.size) by 2 {
+        game = positions[positions.size - back]
+        tally.compare(game, even_plies, plain_forced_win(game, even_plies))
+      }
+    }
+  }
+
+  tally.report("Before a trap, {kind}", [2], 20)
 }
 
 // This much effort compares every position of the solved games.
@@ -91,4 +145,8 @@ fn main() {
   [argument] = Env.args() else panic("give an effort from 1 to {max_effort}")
   effort = argument.to_int() else panic("that isn't a number")
   compare_solved_games(effort)
+
+  var rng = random.new(1)
+  compare_deep_searches(edit rng, effort)
+  for kind in [GoalKind.road, :captures] { compare_even_wins(edit rng, kind, effort) }
 }
