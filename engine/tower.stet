@@ -3,6 +3,7 @@
 // Each piece is a bit that names its owner, with the top piece in bit 0. A marker bit sits just
 // beyond the bottom piece, so the word also says how tall the tower is. From the bottom up, white,
 // black, black is 0b1_011, and a tower with no pieces is 0b1.
+part proofs/stacking
 
 pub const max_height = 63
 
@@ -46,6 +47,16 @@ pub inline fn Tower.top(self) -> Player? { @piece(0) }
 pub inline fn Tower.piece(self, depth: Int) -> Player? {
   if depth < 0 or depth >= @height() { return none }
   if (@word >> depth) & 1 == 0 { :white } else { :black }
+}
+
+// The owners of the pieces, from the bottom up.
+pub spec fn Tower.pieces(self) -> [Player] {
+  opaque
+
+  claim result.size == @height()
+  claim every at in 0..@height() { result[at] == @piece(@height() - 1 - at) }
+
+  range_list(0, @height()).map(at => @piece(@height() - 1 - at) else :white)
 }
 
 // Returns how many of the pieces are the player's, buried or not.
