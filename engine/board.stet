@@ -31,7 +31,11 @@ pub inline fn ray_from(square: Square, direction: Direction) -> Ray {
 pub inline fn start_of(ray: Ray) -> Square { ray >> 2 }
 
 // Returns the ray that starts one square further on, which means nothing past the board's reach.
-pub inline fn advance(ray: Ray) -> Ray { next_rays[ray] }
+pub inline fn advance(ray: Ray) -> Ray {
+  claim result == (ray + 4 * Direction.all[ray % 4].step).floor_mod(256)
+
+  next_rays[ray]
+}
 
 const next_rays = advanced_rays()
 
@@ -52,7 +56,54 @@ pub type Board {
   pub readonly rows: Side,
   pub readonly squares: Squares,
   pub readonly with_a_neighbor: Squares,  // A tower anywhere else can never move.
-  internal reaches: Reaches,
+  internal readonly reaches: Reaches,
+}
+  claim is_within(@squares, @columns, @rows)
+  claim are_measured(@squares, @reaches)
+  claim are_movable(@with_a_neighbor, @squares, @reaches, 64)
+
+pub spec fn is_within(squares: Squares, columns: Int, rows: Int) -> Bool {
+  opaque
+
+  every square in 0..64 {
+    if has(squares, square) { square % 8 < columns and square / 8 < rows }
+  }
+}
+
+// Whether going this many columns or rows from a square ends on one of these squares.
+pub spec fn has_step(squares: Squares, from: Square, direction: Direction, steps: Int) -> Bool {
+  column = from % 8
+    + if direction == :right { steps } else if direction == :left { -steps } else { 0 }
+  row = from / 8 + if direction == :up { steps } else if direction == :down { -steps } else { 0 }
+  0 <= column < 8 and 0 <= row < 8 and has(squares, 8 * row + column)
+}
+
+// Whether a line meets no edge or hole for this many steps, and then does.
+pub spec fn is_reach(squares: Squares, from: Square, direction: Direction, reach: Int) -> Bool {
+  opaque
+
+  (every steps in 1..reach + 1 { has_step(squares, from, direction, steps) })
+    and not has_step(squares, from, direction, reach + 1)
+}
+
+spec fn are_measured(squares: Squares, reaches: Reaches) -> Bool {
+  opaque
+
+  every ray, reach in reaches { is_reach(squares, ray / 4, Direction.all[ray % 4], reach) }
+}
+
+// Whether `movable` has just those of the first `count` squares that a line leaves.
+spec fn are_movable(movable: Squares, squares: Squares, reaches: Reaches, count: Int) -> Bool {
+  opaque
+
+  every square in 0..64 {
+    has(movable, square) == (square < count and has(squares, square) and can_leave(reaches, square))
+  }
+}
+
+pub fn can_leave(reaches: Reaches, square: Square) -> Bool {
+  ray = 4 * square
+  reaches[ray] > 0 or reaches[ray + 1] > 0 or reaches[ray + 2] > 0 or reaches[ray + 3] > 0
 }
 
 pub Board is Equal
@@ -76,9 +127,17 @@ pub BoardError is Shown {
 }
 
 pub fn Board.rectangle(columns: Side, rows: Side) -> Board {
+  claim every square in 0..64 {
+    result.has(square) == (square % 8 < columns and square / 8 < rows)
+  }
+
   var squares: Squares = 0
-  for row in 0..rows {
-    for column in 0..columns { squares |= only(square_at(column, row)) }
+  for square in 0..64 {
+    invariant every other in 0..64 {
+      has(squares, other) == (other < square and other % 8 < columns and other / 8 < rows)
+    }
+
+    if square % max_side < columns and row_of(square) < rows { squares |= only(square) }
   }
 
   board_of(columns, rows, squares)
@@ -95,7 +154,11 @@ pub fn Board.parse(drawing: Str) -> Board fails BoardError {
 
   var squares: Squares = 0
   for row, cells in grid {
+    invariant is_within(squares, columns, rows)
+
     for column, cell in cells {
+      invariant is_within(squares, columns, rows)
+
       if cell == "#" { continue }
       if cell != "." { fail BoardError.unknown_symbol(cell) }
       squares |= only(square_at(column, row))
@@ -112,20 +175,29 @@ pub fn cells_of(drawing: Str) -> List<List<Str>> {
 }
 
 fn board_of(columns: Side, rows: Side, squares: Squares) -> Board {
+  proved require is_within(squares, columns, rows)
+  claim result.columns == columns and result.rows == rows and result.squares == squares
+
   var reaches: Reaches = [0; 256], with_a_neighbor: Squares = 0
+  for ray, edit reach in reaches {
+    reach = measure_reach(squares, ray / 4, Direction.all[ray % 4])
+  }
+
   for square in 0..64 {
-    for direction in Direction.all {
-      reach = measure_reach(squares, square, direction)
-      reaches[ray_from(square, direction)] = reach
-      if reach > 0 { with_a_neighbor |= squares & only(square) }
-    }
+    invariant are_movable(with_a_neighbor, squares, reaches, square)
+
+    if has(squares, square) and can_leave(reaches, square) { with_a_neighbor |= only(square) }
   }
 
   Board { columns, rows, squares, with_a_neighbor, reaches }
 }
 
 fn measure_reach(squares: Squares, from: Square, direction: Direction) -> Reach {
+  claim is_reach(squares, from, direction, result)
+
   for distance in 1..max_side {
+    invariant every steps in 1..distance { has_step(squares, from, direction, steps) }
+
     to = Square.of(from + distance * direction.step) else return u8(distance - 1)
     is_in_line = direction is :up | :down or row_of(to) == row_of(from)
     if not is_in_line or not has(squares, to) { return u8(distance - 1) }
@@ -138,6 +210,8 @@ pub inline fn Board.has(self, square: Square) -> Bool { has(@squares, square) }
 
 // Returns how many squares there are in a line from this one, before an edge or a hole.
 pub inline fn Board.reach(self, from: Square, direction: Direction) -> Int {
+  claim is_reach(@squares, from, direction, result)
+
   @reach_of(ray_from(from, direction))
 }
 
