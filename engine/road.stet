@@ -1,5 +1,52 @@
 // Roads: chains of squares that touch along their edges, and join opposite sides of the board.
+part proofs/chains
+
 import ./board { Board, Squares, bottom_row, left_column }
+
+// A board that's one square across has no road that way, or any one piece would be one.
+pub spec fn has_road(board: Board, squares: Squares) -> Bool {
+  opaque
+
+  any chain: Chain {
+    chain.is_in(squares)
+      and (spans(chain.first() / 8, chain.last() / 8, board.rows)
+        or spans(chain.first() % 8, chain.last() % 8, board.columns))
+  }
+}
+
+spec fn spans(first: Int, last: Int, size: Int) -> Bool {
+  first == 0 and last == size - 1 and size > 1
+}
+
+spec data Chain { squares: List<Int> }
+
+spec fn Chain.first(self) -> Int { @squares.first() else 0 }
+
+spec fn Chain.last(self) -> Int { @squares.last() else 0 }
+
+spec fn Chain.is_in(self, squares: Squares) -> Bool {
+  opaque
+
+  @squares.size > 0
+    and (every square in @squares { has(squares, square) })
+    and every at in 1..@squares.size { are_neighbors(@squares[at - 1], @squares[at]) }
+}
+
+spec fn are_neighbors(a: Int, b: Int) -> Bool {
+  b == a + 8 or b == a - 8 or (b == a + 1 and a % 8 < 7) or (b == a - 1 and a % 8 > 0)
+}
+
+// Neither the quick tests nor the flood ever misses a road, or finds one that isn't there.
+pub proof fn roads_are_found(board: Board, squares: Squares) {
+  claim sides_of(board).are_joined_by(squares) == has_road(board, squares)
+  claim if has_road(board, squares) { sides_of(board).might_be_joined_by(squares) }
+
+  prove every chain: Chain {
+    if chain.is_in(squares) { are_ends_right(board, chain, squares) }
+  } by {
+    roads_join_ends(board, chain, squares)
+  }
+}
 
 const right_column: Squares = left_column << 7
 
@@ -55,7 +102,11 @@ inline fn Sides.steps_from_every_column(self, squares: Squares) -> Bool {
 }
 
 inline fn Ends.are_joined_by(self, squares: Squares) -> Bool {
-  connected(@near, squares) & @far != 0
+  claim result == any chain: Chain { chain.joins(@near, @far, squares) }
+
+  reached = connected(@near, squares)
+  proof shared_square(reached, @far)
+  reached & @far != 0
 }
 
 // The squares that would extend a player's chains from the bottom, the top, the left and the right.
@@ -109,10 +160,21 @@ pub inline fn Sides.road_in(self, squares: Squares) -> Squares {
 
 // Returns those of the squares that a chain of them joins to a side.
 inline fn connected(side: Squares, squares: Squares) -> Squares {
+  claim every square in 0..64 { has(result, square) == is_linked(side, squares, square) }
+
   var reached = squares & side
+  proof flood_starts(side, squares)
   loop {
+    invariant is_flood(side, squares, reached)
+    decreases u64.max_value() - reached
+
     grown = with_neighbors(reached) & squares
-    if grown == reached { return reached }
+    proof flood_grows(side, squares, reached)
+    if grown == reached {
+      proof flood_ends(side, squares, reached)
+      return reached
+    }
+
     reached = grown
   }
 }
