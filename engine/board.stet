@@ -208,6 +208,17 @@ fn measure_reach(squares: Squares, from: Square, direction: Direction) -> Reach 
 
 pub inline fn Board.has(self, square: Square) -> Bool { has(@squares, square) }
 
+// Whether the board has the next `length` squares in a direction.
+pub spec fn Board.has_line(self, from: Square, direction: Direction, length: Int) -> Bool {
+  opaque
+
+  every steps in 1..length + 1 { has_step(@squares, from, direction, steps) }
+}
+
+pub proof fn lines_are_measured(board: Board, from: Square, direction: Direction, length: Int) {
+  claim board.has_line(from, direction, length) == (length <= board.reach(from, direction))
+}
+
 // Returns how many squares there are in a line from this one, before an edge or a hole.
 pub inline fn Board.reach(self, from: Square, direction: Direction) -> Int {
   claim is_reach(@squares, from, direction, result)

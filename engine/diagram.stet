@@ -23,6 +23,10 @@ pub fn Game.set_up(
   turn: Player = :white,
   captured: [u32; 2] = [0, 0],
 ) -> Game fails SetupError {
+  claim if succeeds {
+    result.is_sound() and result.rules == rules and result.turn == turn
+  }
+
   var game = Game { ..Game.new(rules), turn, captives: captured }
   grid = board.cells_of(diagram)
   if grid.size != rules.board.rows or grid.any(cells => cells.size != rules.board.columns) {
@@ -30,7 +34,11 @@ pub fn Game.set_up(
   }
 
   for row, cells in grid {
+    invariant game.has_true_bitboards() and are_within_limits(game.towers, rules)
+
     for column, cell in cells {
+      invariant game.has_true_bitboards() and are_within_limits(game.towers, rules)
+
       square = board.square_at(column, row)
       if (cell == "#") == rules.board.has(square) { fail :wrong_shape }
       if cell == "#" { continue }

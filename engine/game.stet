@@ -1,5 +1,6 @@
 // A game in progress. It's one plain value with no heap memory, so it's cheap to copy.
-part diagram, finishing, line, listing, outcome, outlook, overflow, play, search, soon, threats
+part diagram, finishing, line, listing, outcome, outlook, overflow, play, search, soon
+part soundness, threats
 
 import ./board { Board, Direction, Ray, Reaches, Square, Squares }
 import ./drops { DropMask, Lift, block_size }
@@ -28,6 +29,10 @@ pub type Game {
 
 // Starts a game with an empty board, all the pieces in hand, and white to move.
 pub fn Game.new(rules: Rules) -> Game {
+  claim result.is_sound() and result.rules == rules and result.turn == :white
+  claim every player in Player.all { result.in_hand(player) == rules.pieces }
+  claim every square in 0..64 { result.tower(square).is_empty() }
+
   var game = Game {
     rules,
     turn: :white,
@@ -71,20 +76,10 @@ pub fn Game.is_same_position(self, other: Game) -> Bool {
 
 // Changes a tower and its bit in both bitboards.
 fn Game.set_tower(edit self, square: Square, stack: Tower) {
+  claim if (old self).has_true_bitboards() and @rules.board.has(square) { @has_true_bitboards() }
+
   others = ~board.only(square)
   @towers[square] = stack
   @empty = (@empty & others) | (u64(Int(stack.is_empty())) << square)
   @white_tops = (@white_tops & others) | ((~stack.word & 1) << square)
-}
-
-// No piece has been made or lost, no tower is too tall or off the board, and the bitboards match.
-spec fn Game.is_sound(self) -> Bool {
-  (every player in Player.all {
-    @on_board(player) + @in_hand(player) + @captured(player) == @rules.pieces
-  })
-    and every square, stack in @towers {
-      stack.height() <= (if @rules.board.has(square) { @rules.height_limit } else { 0 })
-        and board.has(@tops(:white), square) == (stack.top() == :white)
-        and board.has(@tops(:black), square) == (stack.top() == :black)
-    }
 }

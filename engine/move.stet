@@ -35,7 +35,11 @@ pub inline fn Move.square(self) -> Square { @code >> 10 }
 // Returns which way a spread goes. It means nothing for a placement.
 pub inline fn Move.direction(self) -> Direction { Direction.all[(@code >> 8) & 3] }
 
-internal inline fn Move.ray(self) -> Ray { u8(@code >> 8) }
+internal inline fn Move.ray(self) -> Ray {
+  claim result == board.ray_from(@square(), @direction())
+
+  u8(@code >> 8)
+}
 
 // The first square that a spread drops pieces on. It means nothing for a placement.
 internal inline fn Move.target(self) -> Square { board.start_of(board.advance(@ray())) }

@@ -15,10 +15,21 @@ type Room { words: [u64; drops.max_carry + 1] }
   where every count in 0..9 { words[count] <= u64.max_value() >> count }
 
 fn room_under(rules: Rules) -> Room {
+  claim result.is_under(rules)
+
   tallest = u64.max_value() >> (tower.max_height - rules.height_limit)
   var words = [u64(0); drops.max_carry + 1]
   for count in 0..=rules.carry_limit { words[count] = tallest >> count }
   Room { words }
+}
+
+spec fn Room.is_under(self, rules: Rules) -> Bool {
+  opaque
+
+  tallest = u64.max_value() >> (tower.max_height - rules.height_limit)
+  every count in 0..9 {
+    @words[count] == if count <= rules.carry_limit { tallest >> count } else { 0 }
+  }
 }
 
 inline fn Room.fits(self, base: Tower, count: Lift) -> Bool {

@@ -39,8 +39,21 @@ pub type Undo {
   spills: Spills,
 }
 
+// The rules' own test of a move, which reads no bitboard or table.
+pub spec fn Game.is_legal(self, move: Move) -> Bool {
+  stack = @tower(move.square())
+  if not @is_open() or not @rules.board.has(move.square()) { return false }
+  if move.is_placement() { return stack.is_empty() and @in_hand(@turn) > 0 }
+
+  stack.top() == @turn
+    and move.carried() <= min(stack.height(), @rules.carry_limit)
+    and @rules.board.has_line(move.square(), move.direction(), move.distance())
+}
+
 // Says why the player to move can't make this move, or returns none if it's legal.
 pub inline fn Game.refusal(self, move: Move) -> IllegalMove? {
+  claim if @is_sound() { (result is none) == @is_legal(move) }
+
   if @is_won() { return :game_is_over }
   is_legal = if move.is_placement() { @can_place(move.square()) } else { @can_spread(move) }
   if is_legal { none } else { @fault_in(move) }
@@ -51,6 +64,10 @@ inline fn Game.can_place(self, square: Square) -> Bool {
 }
 
 inline fn Game.can_spread(self, move: Move) -> Bool {
+  claim if @is_sound() and @is_open() and not move.is_placement() { result == @is_legal(move) }
+
+  proof board.lines_are_measured(@rules.board, move.square(), move.direction(), move.distance())
+  proof tower.room_for(Tower.empty(), move.carried(), @rules.height_limit)
   source = @tower(move.square())
   (source.word ^ u64(Int(@turn))) & 1 == 0
     and source.has_at_least(move.carried())
