@@ -57,6 +57,79 @@ pub inline fn Move.carried(self) -> Int { @drop_mask().bit_width() }
 // Returns how many squares a spread drops pieces on, or 0 for a placement.
 pub inline fn Move.distance(self) -> Int { @drop_mask().count_ones() }
 
+// The square that's this many steps along a spread, if the board goes that far.
+pub spec fn Move.square_at(self, step: Int) -> Square {
+  opaque
+
+  (@square() + step * @direction().step).floor_mod(64)
+}
+
+// How many steps along a spread's direction a square is. It's negative if they never get there.
+pub spec fn Move.steps_to(self, square: Square) -> Int {
+  opaque
+
+  offset = square - @square()
+  match @direction() {
+    :up => if offset % 8 == 0 { offset / 8 } else { -1 }
+    :right => offset
+    :down => if offset % 8 == 0 { -offset / 8 } else { -1 }
+    :left => -offset
+  }
+}
+
+// How many pieces a spread leaves on the first `steps` squares.
+pub spec fn Move.dropped_by(self, steps: Int) -> Int {
+  claim 0 <= result <= 8
+
+  if steps <= 0 { return 0 }
+  earlier = @dropped_by(steps - 1)
+  min(8, earlier + (u64(@drop_mask()) >> earlier).trailing_zeros() + 1)
+}
+
+pub spec fn Move.drop_at(self, step: Int) -> Int { @dropped_by(step) - @dropped_by(step - 1) }
+
+// The mask of the drops that come after the first `steps`.
+pub spec fn Move.mask_after(self, steps: Int) -> u64 { u64(@drop_mask()) >> @dropped_by(steps) }
+
+pub proof fn drops_are_left(move: Move, steps: Int) {
+  require 0 <= steps <= move.distance()
+
+  spec rest = move.mask_after(steps)
+  claim rest.count_ones() == move.distance() - steps
+  claim rest.bit_width() == move.carried() - move.dropped_by(steps)
+  claim rest < 256 and (rest == 0) == (steps == move.distance())
+  claim (rest == 0) == (move.dropped_by(steps) == move.carried())
+
+  decreases steps
+
+  if steps > 0 {
+    drops_are_left(move, steps - 1)
+    one_drop(move.drop_mask(), move.dropped_by(steps - 1))
+  }
+}
+
+pub proof fn drops_go_on(move: Move, step: Int) {
+  require 1 <= step <= move.distance()
+  claim move.drop_at(step) == move.mask_after(step - 1).trailing_zeros() + 1
+  claim move.mask_after(step) == move.mask_after(step - 1) >> move.drop_at(step)
+  claim move.dropped_by(step) <= move.carried() <= 8
+
+  drops_are_left(move, step - 1)
+  drops_are_left(move, step)
+  one_drop(move.drop_mask(), move.dropped_by(step - 1))
+}
+
+proof fn one_drop(mask: DropMask, dropped: drops.Lift) {
+  spec rest = u64(mask) >> dropped
+  spec count = rest.trailing_zeros() + 1
+
+  require rest != 0
+
+  claim dropped + count <= 8 and u64(mask) >> (dropped + count) == rest >> count by bits
+  claim (rest >> count).count_ones() == rest.count_ones() - 1 by bits
+  claim (rest >> count).bit_width() == rest.bit_width() - count by bits
+}
+
 // Returns how many pieces are left on each square, nearest first.
 pub fn Move.drops(self) -> List<Int> {
   var counts = List<Int>()
