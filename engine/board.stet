@@ -219,6 +219,13 @@ pub proof fn lines_are_measured(board: Board, from: Square, direction: Direction
   claim board.has_line(from, direction, length) == (length <= board.reach(from, direction))
 }
 
+pub proof fn line_is_on_board(board: Board, from: Square, direction: Direction, length: Int) {
+  require length >= 1, board.has_line(from, direction, length)
+  claim 0 <= from + length * direction.step < 64 and board.has(from + length * direction.step)
+
+  prove has_step(board.squares, from, direction, length)
+}
+
 // Returns how many squares there are in a line from this one, before an edge or a hole.
 pub inline fn Board.reach(self, from: Square, direction: Direction) -> Int {
   claim is_reach(@squares, from, direction, result)

@@ -1,12 +1,14 @@
 // A game in progress. It's one plain value with no heap memory, so it's cheap to copy.
 part diagram, finishing, line, listing, outcome, outlook, overflow, play, search, soon
 part soundness, threats
+part proofs/making
 
 import ./board { Board, Direction, Ray, Reaches, Square, Squares }
 import ./drops { DropMask, Lift, block_size }
-import ./move { Move, with_mask }
+import ./move { Move, drops_are_left, drops_go_on, ray_advances, with_mask }
 import ./road
 import ./rules { CarryLimit, Rules }
+import ./spread { Spread }
 import ./tower { Height, Player, Tower }
 
 // The arrays of two have white's entry and then black's.

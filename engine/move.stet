@@ -64,6 +64,15 @@ pub spec fn Move.square_at(self, step: Int) -> Square {
   (@square() + step * @direction().step).floor_mod(64)
 }
 
+pub spec fn Move.ray_at(self, step: Int) -> Ray { board.ray_from(@square_at(step), @direction()) }
+
+pub proof fn ray_advances(move: Move, step: Int) {
+  claim move.ray_at(0) == move.ray() and board.start_of(move.ray_at(step)) == move.square_at(step)
+  claim board.advance(move.ray_at(step)) == move.ray_at(step + 1)
+
+  cases move.direction()
+}
+
 // How many steps along a spread's direction a square is. It's negative if they never get there.
 pub spec fn Move.steps_to(self, square: Square) -> Int {
   opaque

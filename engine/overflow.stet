@@ -47,9 +47,48 @@ inline fn Game.spill_from(self, base: Tower, count: Lift) -> Tower {
 }
 
 // Makes the drops that `spread` has left, starting on the ray's own square.
-simd fn Game.finish_with_overflow(edit self, first: Ray, carried: u64, mask: DropMask) -> Spills {
-  var spills: Spills = 0, ray = first, owners = carried, lost = [0; 2]
-  drops.each_drop(mask, count => {
+simd fn Game.finish_with_overflow(
+  edit self,
+  first: Ray,
+  carried: u64,
+  mask: DropMask,
+  progress: ProofOnly<Progress>,
+) -> Spills {
+  spec plan = progress.plan
+  spec move = plan.move
+  spec is_fit = (old self).is_midway(plan, progress.steps)
+    and first == move.ray_at(progress.steps + 1)
+    and carried == owners_after(plan, progress.steps)
+    and mask == move.mask_after(progress.steps)
+  claim if is_fit {
+    @has_spread(plan, move.distance())
+      and @has_overflow_of(plan, old self)
+      and result == spills_after(plan, move.distance())
+  }
+
+  var spills: Spills = 0, ray = first, owners = carried, rest = u64(mask), lost = [0; 2]
+  spec var steps = progress.steps
+  proof if is_fit { no_spills(plan, steps) }
+  while rest != 0 {
+    invariant rest < 256
+    invariant if is_fit {
+      0 <= steps <= move.distance() and rest == move.mask_after(steps)
+    }
+
+    invariant if is_fit {
+      ray == move.ray_at(steps + 1) and owners == owners_after(plan, steps)
+    }
+
+    invariant if is_fit { @has_spread(plan, steps) }
+    invariant if is_fit { spills == spills_after(plan, steps) }
+    invariant if is_fit {
+      lost[0] == plan.lost(steps, :white) and lost[1] == plan.lost(steps, :black)
+    }
+
+    proof if is_fit { drops_are_left(move, steps) }
+    spec steps += 1
+    proof if is_fit { next_step(plan, steps, @rules, @room) }
+    count = rest.trailing_zeros() + 1
     square = board.start_of(ray)
     base = @tower(square)
     owners = owners.rotate_left(count)
@@ -59,13 +98,15 @@ simd fn Game.finish_with_overflow(edit self, first: Ray, carried: u64, mask: Dro
     } else {
       spill = @spill_from(base, count)
       spills |= spill.word
-      for index, player in Player.all { lost[index] += spill.count(player) }
+      lost = [lost[0] + spill.count(:white), lost[1] + spill.count(:black)]
       @cover(square, base, base.with_pieces_cut_to(owners, count, @rules.height_limit))
     }
 
     ray = board.advance(ray)
-  })
+    rest >>= count
+  }
 
+  proof if is_fit { drops_are_left(move, steps) }
   for index, edit pieces in @pool() { pieces += u32(lost[index]) }
   spills
 }
@@ -86,6 +127,16 @@ simd fn Game.put_back(edit self, move: Move, spills: Spills) {
   }
 
   for index, edit pieces in @pool() { pieces -= u32(lost[index]) }
+}
+
+// Whether each piece that a spread pushes out has gone where the rules say, and no other has.
+spec fn Game.has_overflow_of(self, plan: Spread, start: Game) -> Bool {
+  every player in Player.all {
+    lost = plan.lost(plan.move.distance(), player)
+    is_captured = @rules.overflow == :captured
+    @captured(player) == start.captured(player) + (if is_captured { lost } else { 0 })
+      and @in_hand(player) == start.in_hand(player) + (if is_captured { 0 } else { lost })
+  }
 }
 
 // The counts that overflow is added to.

@@ -50,6 +50,29 @@ pub spec fn Game.is_legal(self, move: Move) -> Bool {
     and @rules.board.has_line(move.square(), move.direction(), move.distance())
 }
 
+// Whether this is the position that a legal move leads to.
+pub spec fn Game.follows(self, start: Game, move: Move) -> Bool {
+  opaque
+
+  @rules == start.rules
+    and @sides == start.sides
+    and @room == start.room
+    and @turn == start.turn.opponent()
+    and @has_true_bitboards()
+    and if move.is_placement() {
+      @towers == start.towers.with_item_at(move.square(), Tower.single(start.turn))
+        and @hands == start.hands.with_item_at(Int(start.turn), start.in_hand(start.turn) - 1)
+        and @captives == start.captives
+    } else {
+      @towers == start.plan(move).towers_after(move.distance())
+        and @has_overflow_of(start.plan(move), start)
+    }
+}
+
+spec fn Game.plan(self, move: Move) -> Spread {
+  Spread { towers: @towers, move, height_limit: @rules.height_limit }
+}
+
 // Says why the player to move can't make this move, or returns none if it's legal.
 pub inline fn Game.refusal(self, move: Move) -> IllegalMove? {
   claim if @is_sound() { (result is none) == @is_legal(move) }
@@ -93,9 +116,12 @@ pub inline fn Game.make(edit self, move: Move) -> Undo fails IllegalMove {
   claim never allocates
   claim fails == ((old self).refusal(move) is not none)
   claim if fails { identical(self, old self) }
-  tested claim if (old self).is_sound() { @is_sound() }
+  claim if (old self).is_sound() { @is_sound() and succeeds == (old self).is_legal(move) }
+  claim if (old self).is_sound() and succeeds { @follows(old self, move) }
 
+  spec start = self
   if @is_won() { fail :game_is_over }
+  proof spread_is_possible(start, move)
   var undo = @undo_for(move)
   if move.is_placement() {
     if not @can_place(move.square()) { fail @fault_in(move) }
@@ -106,6 +132,7 @@ pub inline fn Game.make(edit self, move: Move) -> Undo fails IllegalMove {
   }
 
   @pass_turn(undo)
+  proof move_keeps_game_sound(start, move, self)
   undo
 }
 
@@ -174,6 +201,10 @@ inline fn Game.pass_turn(edit self, undo: Undo) {
 }
 
 inline fn Game.place(edit self, square: Square) {
+  claim if (old self).has_true_bitboards() and (old self).can_place(square) {
+    @has_true_bitboards()
+  }
+
   @towers[square] = Tower.single(@turn)
   @empty &= ~board.only(square)
   @white_tops |= u64(Int(@turn) ^ 1) << square
@@ -183,15 +214,28 @@ inline fn Game.place(edit self, square: Square) {
 // Neither this nor `cover` branches on a top, since tops are hard to predict. An empty tower's word
 // ends like one that black tops, so white's bitboard changes just where a word's last bit does.
 inline fn Game.spread(edit self, move: Move, source: Tower, target: Tower) -> Spills {
+  spec plan = (old self).plan(move)
+  spec is_fit =
+    (old self).can_carry_out(plan) and source == plan.source() and target == plan.base(1)
+  claim if is_fit {
+    @has_spread(plan, move.distance())
+      and @has_overflow_of(plan, old self)
+      and result == spills_after(plan, move.distance())
+  }
+
   from = move.square()
-  left = source.split(move.carried()).0
-  @towers[from] = left
-  @empty |= u64(Int(left.is_empty())) << from
-  @white_tops ^= ((left.word ^ source.word) & 1) << from
+  @lift_off(from, source, source.split(move.carried()).0)
+  proof if is_fit { first_step(plan) }
 
   // Most spreads go one square, and need no loop.
   if move.distance() == 1 and @room.fits(target, move.carried()) {
+    proof if is_fit { next_step(plan, 1, @rules, @room) }
     @cover(move.target(), target, target.with_pieces(source.word, move.carried()))
+    proof if is_fit {
+      prove spills_after(plan, 0) == 0 and spills_after(plan, 1) == 0
+      no_spills(plan, 1)
+    }
+
     return 0
   }
 
@@ -199,21 +243,65 @@ inline fn Game.spread(edit self, move: Move, source: Tower, target: Tower) -> Sp
 
   // The carried pieces wait at the high end of the word, and each drop rotates its own to the low.
   var owners = source.word.rotate_right(move.carried()), rest = u64(move.drop_mask())
+  spec var step = 1
   loop {
+    invariant if is_fit {
+      1 <= step <= move.distance()
+        and @has_spread(plan, step - 1)
+        and spills_after(plan, step - 1) == 0
+        and ray == move.ray_at(step)
+        and base == plan.base(step)
+        and owners == owners_after(plan, step - 1)
+        and rest == move.mask_after(step - 1)
+    }
+
+    invariant rest < 256
+
+    proof if is_fit { next_step(plan, step, @rules, @room) }
     count = rest.trailing_zeros() + 1
-    if not @room.fits(base, count) { return @finish_with_overflow(ray, owners, u8(rest)) }
+    if not @room.fits(base, count) {
+      return @finish_with_overflow(
+        ray,
+        owners,
+        u8(rest),
+        proof_only(Progress { plan, steps: step - 1 }),
+      )
+    }
 
     owners = owners.rotate_left(count)
     @cover(board.start_of(ray), base, base.with_pieces(owners, count))
     rest >>= count
+    proof if is_fit { no_spills(plan, step) }
     if rest == 0 { return 0 }
     ray = board.advance(ray)
     base = @tower(board.start_of(ray))
+    spec step += 1
+    proof if is_fit { spread.base_is_untouched(plan, step) }
   }
+}
+
+// Replaces `source`, which is the tower on this square, with what's left of it.
+inline fn Game.lift_off(edit self, square: Square, source: Tower, left: Tower) {
+  claim if (old self).has_true_bitboards()
+      and source == (old self).tower(square)
+      and not source.is_empty()
+      and @rules.board.has(square) {
+    @has_true_bitboards()
+  }
+
+  @towers[square] = left
+  @empty |= u64(Int(left.is_empty())) << square
+  @white_tops ^= ((left.word ^ source.word) & 1) << square
 }
 
 // Replaces `base`, which is the tower on this square, with one that isn't empty.
 inline fn Game.cover(edit self, square: Square, base: Tower, stack: Tower) {
+  claim if (old self).has_true_bitboards()
+      and base == (old self).tower(square)
+      and not stack.is_empty() {
+    @has_true_bitboards()
+  }
+
   @towers[square] = stack
   @empty &= ~board.only(square)
   @white_tops ^= ((base.word ^ stack.word) & 1) << square

@@ -78,6 +78,14 @@ pub proof fn joined_word(lower: Tower, owners: u64, count: Height) {
     == owners & ((u64(1) << count) - 1) by bits
 }
 
+// What `with_pieces_cut_to` builds.
+pub proof fn cut_word(base: Tower, owners: u64, count: Height, limit: Height) {
+  require count <= limit
+  claim base.with_pieces_cut_to(owners, count, limit).word
+    == (of_owners(base.word, limit - count).word <<% count)
+      | (owners & ((u64(1) << count) - 1)) by bits
+}
+
 proof fn shifted_word(lower: u64, owners: u64, count: Height) {
   require lower <= u64.max_value() >> count
 
