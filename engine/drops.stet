@@ -72,10 +72,10 @@ pub fn mask_of(drops: [Int]) -> DropMask? {
 }
 
 // Returns the mask for the drops after the first.
-pub inline fn without_first(mask: DropMask) -> DropMask {
-  require mask != 0
+pub inline fn without_first(mask: DropMask) -> u64 {
+  claim result < 256 and (mask == 0 or result == u64(mask) >> (u64(mask).trailing_zeros() + 1))
 
-  u8(u64(mask) >> (mask.trailing_zeros() + 1))
+  u64(mask) >> (mask.trailing_zeros() + 1)
 }
 
 // Calls visit with the number of pieces that's left on each square, nearest first.

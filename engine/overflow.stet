@@ -113,19 +113,43 @@ simd fn Game.finish_with_overflow(
 
 // Slides a spread's overflow back under the towers, once its own pieces have been picked up. The
 // target's tower has already been restored whole.
-simd fn Game.put_back(edit self, move: Move, spills: Spills) {
+simd fn Game.put_back(edit self, move: Move, spills: Spills, plan: ProofOnly<Spread>) {
+  spec distance = move.distance()
+  spec is_fit = plan.is_possible()
+    and move == plan.move
+    and spills == spills_after(plan, distance)
+    and is_undone(old @towers, plan, distance, distance)
+  claim if is_fit {
+    @towers == plan.towers and (old self).has_overflow_of(plan, self)
+  }
+
   step = move.direction().step
   var rest = spills, square = move.square() + move.distance() * step, lost = [0; 2]
+  spec var steps = distance
   while rest != 0 {
+    invariant if is_fit { 0 <= steps <= distance and rest == spills_after(plan, steps) }
+    invariant if is_fit { square == move.square() + steps * step }
+    invariant if is_fit { is_undone(@towers, plan, distance, steps) }
+    invariant if is_fit {
+      lost[0] + plan.lost(steps, :white) == plan.lost(distance, :white)
+    }
+
+    invariant if is_fit {
+      lost[1] + plan.lost(steps, :black) == plan.lost(distance, :black)
+    }
+
+    proof if is_fit { putting_back(plan, @towers, steps) }
     if tower.of_word(rest % (1 << spill_bits)) is some(spill) {
       if square != move.target() { @towers[square] = @tower(square).on_top_of(spill) }
-      for index, player in Player.all { lost[index] += spill.count(player) }
+      lost = [lost[0] + spill.count(:white), lost[1] + spill.count(:black)]
     }
 
     rest >>= spill_bits
     square -= step
+    spec steps -= 1
   }
 
+  proof if is_fit { undoing_ends(plan, @towers, steps) }
   for index, edit pieces in @pool() { pieces -= u32(lost[index]) }
 }
 

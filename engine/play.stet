@@ -37,6 +37,25 @@ pub type Undo {
   source: Tower,
   target: Tower,
   spills: Spills,
+  pub readonly start: ProofOnly<Game>,  // Where the move was made.
+}
+
+// Whether `make` returned this in a sound game, and its move led to this position. Later moves may
+// have been made and unmade since.
+pub spec fn Undo.led_to(self, game: Game) -> Bool {
+  opaque
+
+  @start.is_sound()
+    and @start.is_legal(@move)
+    and game.follows(@start, @move)
+    and game.is_latest(self)
+    and @mover == @start.turn
+    and @history == @start.history
+    and @empty == @start.empty
+    and @white_tops == @start.white_tops
+    and @source == @start.tower(@move.square())
+    and @target == @start.tower(@move.target())
+    and @spills == spills_after(@start.plan(@move), @move.distance())
 }
 
 // The rules' own test of a move, which reads no bitboard or table.
@@ -117,7 +136,12 @@ pub inline fn Game.make(edit self, move: Move) -> Undo fails IllegalMove {
   claim fails == ((old self).refusal(move) is not none)
   claim if fails { identical(self, old self) }
   claim if (old self).is_sound() { @is_sound() and succeeds == (old self).is_legal(move) }
-  claim if (old self).is_sound() and succeeds { @follows(old self, move) }
+  claim if (old self).is_sound() and succeeds {
+    @follows(old self, move)
+      and result.led_to(self)
+      and result.move == move
+      and result.start == old self
+  }
 
   spec start = self
   if @is_won() { fail :game_is_over }
@@ -141,7 +165,14 @@ pub inline fn Game.make(edit self, move: Move) -> Undo fails IllegalMove {
 pub inline fn Game.unmake(edit self, undo: Undo) {
   require @is_latest(undo)
   claim never allocates
+  claim if undo.led_to(old self) {
+    self == Game { ..undo.start, is_known_open: true } and @is_sound()
+  }
 
+  spec plan = undo.start.plan(undo.move)
+  spec is_spread = undo.led_to(self) and not undo.move.is_placement()
+  spec made = self
+  proof undo_is_possible(undo, self)
   @empty = undo.empty
   @white_tops = undo.white_tops
   @is_known_open = true
@@ -151,17 +182,53 @@ pub inline fn Game.unmake(edit self, undo: Undo) {
   @towers[undo.move.target()] = undo.target
   mask = u64(undo.move.drop_mask())
   if mask == 0 { @hands[Int(undo.mover)] += 1 }
+  proof if is_spread { undoing_starts(plan) }
 
   // One test passes over the usual move, which went at most one square and pushed nothing out.
   if masks.clear_first_set_bit(mask) | undo.spills != 0 {
-    var ray = board.advance(undo.move.ray())
-    drops.each_drop(drops.without_first(undo.move.drop_mask()), count => {
-      ray = board.advance(ray)
-      @towers[board.start_of(ray)] = @tower(board.start_of(ray)).split(count).0
-    })
-
-    if undo.spills != 0 { @put_back(undo.move, undo.spills) }
+    @pick_up(undo.move, proof_only(plan))
+    if undo.spills != 0 { @put_back(undo.move, undo.spills, proof_only(plan)) }
   }
+
+  proof if is_spread and undo.spills == 0 { undoing_ends(plan, @towers, undo.move.distance()) }
+  prove if undo.led_to(made) { @towers == undo.start.towers }
+  prove if undo.led_to(made) {
+    @hands == undo.start.hands and @captives == undo.start.captives
+  }
+}
+
+// Takes a spread's pieces back off the towers past its target.
+inline fn Game.pick_up(edit self, move: Move, plan: ProofOnly<Spread>) {
+  spec is_fit =
+    plan.is_possible() and move == plan.move and is_undone(old @towers, plan, 1, move.distance())
+  claim if is_fit { is_undone(@towers, plan, move.distance(), move.distance()) }
+
+  var ray = board.advance(move.ray()), rest = drops.without_first(move.drop_mask())
+  spec var steps = 1
+  proof if is_fit {
+    first_step(plan)
+    drops_go_on(move, 1)
+  }
+
+  while rest != 0 {
+    invariant rest < 256
+    invariant if is_fit {
+      1 <= steps <= move.distance() and rest == move.mask_after(steps)
+    }
+
+    invariant if is_fit { ray == move.ray_at(steps) }
+    invariant if is_fit { is_undone(@towers, plan, steps, move.distance()) }
+
+    proof if is_fit { drops_are_left(move, steps) }
+    spec steps += 1
+    proof if is_fit { picking_up(plan, @towers, steps) }
+    count = rest.trailing_zeros() + 1
+    ray = board.advance(ray)
+    @towers[board.start_of(ray)] = @tower(board.start_of(ray)).split(count).0
+    rest >>= count
+  }
+
+  proof if is_fit { drops_are_left(move, steps) }
 }
 
 // Whether this is the Undo that `unmake` would accept. It compares 64-bit hashes.
@@ -191,6 +258,7 @@ inline fn Game.undo_for(self, move: Move) -> Undo {
     source: @tower(move.square()),
     target: @tower(move.target()),
     spills: 0,
+    start: proof_only(self),
   }
 }
 

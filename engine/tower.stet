@@ -119,6 +119,7 @@ internal inline fn Tower.with_pieces_cut_to(
 // Returns `lower` with all of this tower put on it, which has to fit in the word.
 internal inline fn Tower.on_top_of(self, lower: Tower) -> Tower {
   require lower.word <= u64.max_value() >> @height()
+  claim result == lower.under(self)
 
   lower.with_pieces(@word, @height())
 }
