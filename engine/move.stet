@@ -64,7 +64,9 @@ pub spec fn Move.square_at(self, step: Int) -> Square {
   (@square() + step * @direction().step).floor_mod(64)
 }
 
-pub spec fn Move.ray_at(self, step: Int) -> Ray { board.ray_from(@square_at(step), @direction()) }
+internal spec fn Move.ray_at(self, step: Int) -> Ray {
+  board.ray_from(@square_at(step), @direction())
+}
 
 pub proof fn ray_advances(move: Move, step: Int) {
   claim move.ray_at(0) == move.ray() and board.start_of(move.ray_at(step)) == move.square_at(step)
@@ -98,7 +100,9 @@ pub spec fn Move.dropped_by(self, steps: Int) -> Int {
 pub spec fn Move.drop_at(self, step: Int) -> Int { @dropped_by(step) - @dropped_by(step - 1) }
 
 // The mask of the drops that come after the first `steps`.
-pub spec fn Move.mask_after(self, steps: Int) -> u64 { u64(@drop_mask()) >> @dropped_by(steps) }
+internal spec fn Move.mask_after(self, steps: Int) -> u64 {
+  u64(@drop_mask()) >> @dropped_by(steps)
+}
 
 pub proof fn drops_are_left(move: Move, steps: Int) {
   require 0 <= steps <= move.distance()
@@ -141,8 +145,23 @@ proof fn one_drop(mask: DropMask, dropped: drops.Lift) {
 
 // Returns how many pieces are left on each square, nearest first.
 pub fn Move.drops(self) -> List<Int> {
-  var counts = List<Int>()
-  drops.each_drop(@drop_mask(), count => counts.push(count))
+  claim result.size == @distance() and result.sum() == @carried()
+  claim every at, count in result { count == @drop_at(at + 1) and count >= 1 }
+
+  var counts = List<Int>(), rest = u64(@drop_mask())
+  while rest != 0 {
+    invariant rest < 256 and counts.size <= @distance() and rest == @mask_after(counts.size)
+    invariant counts.sum() == @dropped_by(counts.size)
+    invariant every at, count in counts { count == @drop_at(at + 1) and count >= 1 }
+
+    proof drops_are_left(self, counts.size)
+    proof drops_go_on(self, counts.size + 1)
+    count = rest.trailing_zeros() + 1
+    counts.push(count)
+    rest >>= count
+  }
+
+  proof drops_are_left(self, counts.size)
   counts
 }
 

@@ -55,7 +55,7 @@ pub spec fn Undo.led_to(self, game: Game) -> Bool {
     and @white_tops == @start.white_tops
     and @source == @start.tower(@move.square())
     and @target == @start.tower(@move.target())
-    and @spills == spills_after(@start.plan(@move), @move.distance())
+    and @spills == spills_after(plan_of(@start, @move), @move.distance())
 }
 
 // The rules' own test of a move, which reads no bitboard or table.
@@ -83,13 +83,13 @@ pub spec fn Game.follows(self, start: Game, move: Move) -> Bool {
         and @hands == start.hands.with_item_at(Int(start.turn), start.in_hand(start.turn) - 1)
         and @captives == start.captives
     } else {
-      @towers == start.plan(move).towers_after(move.distance())
-        and @has_overflow_of(start.plan(move), start)
+      @towers == plan_of(start, move).towers_after(move.distance())
+        and @has_overflow_of(plan_of(start, move), start)
     }
 }
 
-spec fn Game.plan(self, move: Move) -> Spread {
-  Spread { towers: @towers, move, height_limit: @rules.height_limit }
+pub spec fn plan_of(game: Game, move: Move) -> Spread {
+  Spread { towers: game.towers, move, height_limit: game.rules.height_limit }
 }
 
 // Says why the player to move can't make this move, or returns none if it's legal.
@@ -165,11 +165,9 @@ pub inline fn Game.make(edit self, move: Move) -> Undo fails IllegalMove {
 pub inline fn Game.unmake(edit self, undo: Undo) {
   require @is_latest(undo)
   claim never allocates
-  claim if undo.led_to(old self) {
-    self == Game { ..undo.start, is_known_open: true } and @is_sound()
-  }
+  claim if undo.led_to(old self) { @is_back_at(undo.start) and @is_sound() }
 
-  spec plan = undo.start.plan(undo.move)
+  spec plan = plan_of(undo.start, undo.move)
   spec is_spread = undo.led_to(self) and not undo.move.is_placement()
   spec made = self
   proof undo_is_possible(undo, self)
@@ -195,6 +193,11 @@ pub inline fn Game.unmake(edit self, undo: Undo) {
   prove if undo.led_to(made) {
     @hands == undo.start.hands and @captives == undo.start.captives
   }
+}
+
+// The two are alike in every field, except that this one is known not to be won.
+pub spec fn Game.is_back_at(self, start: Game) -> Bool {
+  self == Game { ..start, is_known_open: true }
 }
 
 // Takes a spread's pieces back off the towers past its target.
@@ -282,7 +285,7 @@ inline fn Game.place(edit self, square: Square) {
 // Neither this nor `cover` branches on a top, since tops are hard to predict. An empty tower's word
 // ends like one that black tops, so white's bitboard changes just where a word's last bit does.
 inline fn Game.spread(edit self, move: Move, source: Tower, target: Tower) -> Spills {
-  spec plan = (old self).plan(move)
+  spec plan = plan_of(old self, move)
   spec is_fit =
     (old self).can_carry_out(plan) and source == plan.source() and target == plan.base(1)
   claim if is_fit {

@@ -3,7 +3,7 @@
 part proofs/spreading
 
 import ./board { Square }
-import ./move { Move }
+import ./move { Move, drops_are_left, drops_go_on }
 import ./tower { Height, Player, Tower }
 
 // The towers are those from before the move.

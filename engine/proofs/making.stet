@@ -171,16 +171,17 @@ proof fn next_step(plan: Spread, step: Int, rules: Rules, room: Room) {
   }
 }
 
-proof fn spread_is_possible(game: Game, move: Move) {
+pub proof fn spread_is_possible(game: Game, move: Move) {
   claim if game.is_sound() and game.is_legal(move) and not move.is_placement() {
-    game.can_carry_out(game.plan(move)) and game.tower(move.target()) == game.plan(move).base(1)
+    game.can_carry_out(plan_of(game, move))
+      and game.tower(move.target()) == plan_of(game, move).base(1)
   }
 
   if game.is_sound() and game.is_legal(move) and not move.is_placement() {
     board.lines_are_measured(game.rules.board, move.square(), move.direction(), move.distance())
     prove move.distance() >= 1 by bits
     board.line_is_on_board(game.rules.board, move.square(), move.direction(), move.distance())
-    first_step(game.plan(move))
+    first_step(plan_of(game, move))
   }
 }
 
@@ -190,7 +191,7 @@ proof fn steps_keep_limits(game: Game, move: Move, steps: Int) {
     not move.is_placement(),
     0 <= steps <= move.distance()
 
-  spec towers = game.plan(move).towers_after(steps)
+  spec towers = plan_of(game, move).towers_after(steps)
   claim every square in 0..64 {
     towers[square].height()
       <= if game.rules.board.has(square) { game.rules.height_limit } else { 0 }
@@ -198,7 +199,7 @@ proof fn steps_keep_limits(game: Game, move: Move, steps: Int) {
 
   decreases steps
 
-  plan = game.plan(move)
+  plan = plan_of(game, move)
   spread_is_possible(game, move)
   if steps == 0 {
     tower.cutting(plan.source(), move.carried())
@@ -219,7 +220,7 @@ proof fn move_keeps_game_sound(start: Game, move: Move, game: Game) {
   if is_made and not move.is_placement() {
     spread_is_possible(start, move)
     steps_keep_limits(start, move, move.distance())
-    spread.no_piece_is_lost(start.plan(move), :white)
-    spread.no_piece_is_lost(start.plan(move), :black)
+    spread.no_piece_is_lost(plan_of(start, move), :white)
+    spread.no_piece_is_lost(plan_of(start, move), :black)
   }
 }

@@ -33,7 +33,7 @@ pub proof fn step_fits(spread: Spread, step: Int) {
     spread.kept(step) == base and spread.spilled(step).is_empty()
   }
 
-  move.drops_go_on(spread.move, step)
+  drops_go_on(spread.move, step)
   waiting = spread.move.carried() - spread.move.dropped_by(step)
   tower.cutting(spread.source(), waiting)
   tower.cutting_twice(spread.source(), waiting, count)
@@ -114,6 +114,25 @@ pub proof fn no_piece_is_lost(spread: Spread, player: Player) {
     == pieces_in(spread.towers, player)
 
   steps_keep_counts(spread, steps, player)
-  move.drops_are_left(spread.move, steps)
+  drops_are_left(spread.move, steps)
   tower.cutting(spread.source(), 0)
+}
+
+// A step's pieces go on top in the order that they had, and any overflow comes off the bottom.
+pub proof fn step_keeps_order(spread: Spread, step: Int) {
+  require spread.is_possible(), 1 <= step <= spread.move.distance()
+
+  spec move = spread.move
+  spec left = spread.source().height() - move.carried()
+  claim 0 <= left and move.dropped_by(step - 1) < move.dropped_by(step) <= move.carried()
+  claim spread.spilled(step).pieces() + spread.landed(step).pieces()
+    == spread.base(step).pieces()
+      + spread.source().pieces()[left + move.dropped_by(step - 1)..left + move.dropped_by(step)]
+
+  step_fits(spread, step)
+  drops_go_on(spread.move, step)
+  tower.cutting_keeps_order(spread.source(), move.carried() - move.dropped_by(step))
+  tower.cutting_keeps_order(spread.released(step), move.drop_at(step))
+  tower.joining_keeps_order(spread.kept(step), spread.dropped(step))
+  tower.joining_keeps_order(spread.spilled(step), spread.kept(step))
 }

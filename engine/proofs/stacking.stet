@@ -3,21 +3,21 @@
 part of tower
 
 // What's left under the top `count` pieces, which is nothing if there aren't that many.
-pub spec fn Tower.below(self, count: Int) -> Tower {
+internal spec fn Tower.below(self, count: Int) -> Tower {
   opaque
 
   if 0 <= count <= @height() { Tower { word: @word >> count } } else { Tower.empty() }
 }
 
 // The top `count` pieces, or the whole tower if there aren't that many.
-pub spec fn Tower.upper(self, count: Int) -> Tower {
+internal spec fn Tower.upper(self, count: Int) -> Tower {
   opaque
 
   if 0 <= count <= @height() { of_owners(@word, count) } else { self }
 }
 
 // This tower with another put on it, if they fit in a word.
-pub spec fn Tower.under(self, top: Tower) -> Tower {
+internal spec fn Tower.under(self, top: Tower) -> Tower {
   opaque
 
   count = top.height()

@@ -21,7 +21,7 @@ spec fn is_undone(towers: [Tower], plan: Spread, picked: Int, cut: Int) -> Bool 
 
 proof fn undo_is_possible(undo: Undo, game: Game) {
   spec move = undo.move
-  claim if undo.led_to(game) and not move.is_placement() { undo.start.plan(move).is_possible() }
+  claim if undo.led_to(game) and not move.is_placement() { plan_of(undo.start, move).is_possible() }
   claim (masks.clear_first_set_bit(move.drop_mask()) == 0) == (move.distance() <= 1) by bits
   claim move.is_placement() == (move.distance() == 0) by bits
 
