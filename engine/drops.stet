@@ -45,12 +45,63 @@ pub inline fn mask_count(lift: Lift, reach: Distance) -> MaskCount { rows[lift].
 // Returns one of those ways, for an index below `mask_count`.
 pub inline fn nth_mask(lift: Lift, index: Int) -> DropMask { rows[lift].masks[index] }
 
+// Shorter spreads are listed first, and then smaller masks.
+pub spec fn rank_of(mask: DropMask) -> Int { 256 * mask.count_ones() + Int(mask) }
+
+pub spec fn is_within(mask: DropMask, lift: Int, reach: Int) -> Bool {
+  mask != 0 and mask.bit_width() <= lift and mask.count_ones() <= reach
+}
+
+pub proof fn table_has_no_others(lift: Lift, reach: Distance, index: Int) {
+  require 0 <= index < mask_count(lift, reach)
+  claim is_within(nth_mask(lift, index), lift, reach)
+
+  cases lift
+}
+
+pub proof fn table_is_in_order(lift: Lift, reach: Distance, index: Int) {
+  require 1 <= index < mask_count(lift, reach)
+  claim rank_of(nth_mask(lift, index - 1)) < rank_of(nth_mask(lift, index))
+
+  cases lift
+}
+
+pub proof fn table_has_them_all(lift: Lift, reach: Distance, mask: DropMask) {
+  require is_within(mask, lift, reach)
+  claim any index in 0..mask_count(lift, reach) { nth_mask(lift, index) == mask }
+
+  index = indexes[lift][mask]
+  prove index < mask_count(lift, reach) and nth_mask(lift, index) == mask by { cases lift }
+}
+
+// Where each mask is in its row. Only that last proof reads this.
+const indexes = mask_indexes()
+
+fn mask_indexes() -> [[u8; 256]; max_carry + 1] {
+  var built = [[u8(0); 256]; max_carry + 1]
+  for lift, edit row in built {
+    for index in 0..mask_count(lift, max_distance) { row[nth_mask(lift, index)] = u8(index) }
+  }
+
+  built
+}
+
+pub proof fn table_counts(lift: Lift, reach: Distance, other: Distance) {
+  claim (mask_count(lift, reach) > 0) == (lift > 0 and reach > 0)
+  claim lift > max_block_lift or mask_count(lift, reach) <= block_size
+  claim reach + other > max_distance or mask_count(lift, reach) + mask_count(lift, other) <= 254
+
+  cases lift
+}
+
 // The masks in one vector of 16-bit codes, which is enough for all those of a small lift.
 pub const block_size = 16
 pub const max_block_lift = 4
 
 // Returns a block of those ways from `start` on, each below the same high byte.
 pub inline fn block_of(lift: Lift, start: Int, high: u16) -> [u16; block_size] {
+  claim every k in 0..block_size { result[k] == high | u16(nth_mask(lift, start + k)) }
+
   var block = [u16(0); block_size]
   for k in 0..block_size { block[k] = high | u16(rows[lift].masks[start + k]) }
   block
