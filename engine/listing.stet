@@ -13,7 +13,7 @@ pub type Moves {
   sources: Squares,
 
   // The moves' codes. Those from `at` up to `end` are still to be handed out.
-  batch: [u16; batch_size + block_size] = [0; batch_size + block_size],
+  batch: Batch = [0; batch_size + block_size],
   at: BatchIndex = 0,
   end: BatchIndex = 0,
 }
@@ -21,7 +21,22 @@ pub type Moves {
 // This holds the 508 spreads that one tower can have, and all the moves of most positions.
 const batch_size = 512
 
+type Batch = [u16; batch_size + block_size]
 type BatchIndex = Int where 0 <= it <= batch_size
+
+// The codes of the moves that are still to be handed out, in order.
+pub spec fn Moves.codes(self) -> [u16] {
+  opaque
+
+  @batch[min(@at, @end)..@end]
+    + placement_codes(@placements)
+    + spread_codes(@towers, @reaches, @carry_limit, @sources)
+}
+
+// Each tower that's waiting has some spreads, and they'd fit in an empty batch.
+pub spec fn Moves.is_sound(self) -> Bool {
+  @at <= @end and are_batchable(@towers, @reaches, @carry_limit, @sources)
+}
 
 // Returns each legal move once: the placements, and then the spreads.
 pub inline fn Game.moves(self) -> Moves {
@@ -40,6 +55,14 @@ pub inline fn Game.moves(self) -> Moves {
 pub Moves is Iterator {
   inline fn next(edit self) -> Move? {
     claim never allocates
+    claim if (old self).is_sound() {
+      @is_sound()
+        and if result is some(found) {
+          (old self).codes() == [found.code] + @codes()
+        } else {
+          (old self).codes().is_empty() and @codes().is_empty()
+        }
+    }
 
     var at = @at
     if at >= @end {
@@ -55,39 +78,144 @@ pub Moves is Iterator {
 
 // Starts a new batch, with all the placements and the spreads of as many towers as fit.
 simd fn Moves.refill(edit self) {
-  var end: BatchIndex = @placements.count_ones(), sources = @sources
-  for edit code in @batch[..end] {
-    code = Move.place(@placements.trailing_zeros()).code
-    @placements = masks.clear_first_set_bit(@placements)
+  spec all = placement_codes(old @placements)
+    + spread_codes(old @towers, old @reaches, old @carry_limit, old @sources)
+  claim @placements == 0
+    and @batch[..@end] + spread_codes(@towers, @reaches, @carry_limit, @sources) == all
+  claim if (old self).is_sound() and old @placements | old @sources != 0 {
+    @end > 0 and are_batchable(@towers, @reaches, @carry_limit, @sources)
   }
 
+  spec is_sound = @is_sound() and @placements | @sources != 0
+  var end = write_placements(edit @batch, @placements), sources = @sources
+  @placements = 0
   while sources != 0 {
+    invariant 0 <= end <= batch_size
+    invariant @batch[..end] + spread_codes(@towers, @reaches, @carry_limit, sources) == all
+    invariant if is_sound {
+      are_batchable(@towers, @reaches, @carry_limit, sources) and (end > 0 or sources != 0)
+    }
+
+    proof if is_sound { first_is_batchable(@towers, @reaches, @carry_limit, sources) }
     from = sources.trailing_zeros()
     lift = lift_of(@towers[from], @carry_limit)
     if lift <= drops.max_block_lift and end <= batch_size - 4 * block_size {
-      // Each line writes a whole block, and the next one overwrites what it didn't need.
-      block = drops.block_of(lift, 0, u16(4 * from) << 8)
-      for direction in 0..4 {
-        for k in 0..block_size { @batch[end + k] = block[k] | u16(direction << 8) }
-        end += drops.mask_count(lift, @reaches[4 * from + direction])
-      }
+      end = write_few_spreads(edit @batch, end, @reaches, from, lift)
     } else {
       if end + spread_count(@reaches, from, lift) > batch_size { break }
-      for ray in 4 * from..4 * from + 4 {
-        count = drops.mask_count(lift, @reaches[ray])
-        for start in 0..count by block_size {
-          block = drops.block_of(lift, start, u16(ray) << 8)
-          for k in 0..block_size { @batch[end + start + k] = block[k] }
-        }
-
-        end += count
-      }
+      end = write_spreads(edit @batch, end, @reaches, from, lift)
     }
 
     sources = masks.clear_first_set_bit(sources)
   }
 
   (@sources, @end) = (sources, end)
+}
+
+// These three add to a batch, and return where it then ends.
+inline fn write_placements(edit batch: Batch, squares: Squares) -> Int {
+  claim 0 <= result <= 64 and batch[..result] == placement_codes(squares)
+  claim (result == 0) == (squares == 0)
+
+  var rest = squares
+  count = squares.count_ones()
+  proof clearing_a_bit(squares)
+  for at in 0..count {
+    invariant rest.count_ones() == count - at
+    invariant batch[..at] + placement_codes(rest) == placement_codes(squares)
+
+    proof clearing_a_bit(rest)
+    batch[at] = Move.place(rest.trailing_zeros()).code
+    rest = masks.clear_first_set_bit(rest)
+  }
+
+  proof clearing_a_bit(rest)
+  count
+}
+
+// Each line writes a whole block, and the next one overwrites what it didn't need.
+inline fn write_few_spreads(
+  edit batch: Batch,
+  start: Int,
+  reaches: Reaches,
+  from: Square,
+  lift: Lift,
+) -> Int {
+  proved require lift <= drops.max_block_lift and 0 <= start <= batch_size - 4 * block_size
+  claim start <= result <= batch_size
+    and batch[..result] == (old batch)[..start] + tower_codes(reaches, from, lift, 4)
+
+  var end = start
+  block = drops.block_of(lift, 0, u16(4 * from) << 8)
+  for direction in 0..4 {
+    invariant start <= end <= start + direction * block_size
+    invariant batch[..end] == (old batch)[..start] + tower_codes(reaches, from, lift, direction)
+
+    spec before = batch
+    spec ray = 4 * from + direction
+    for k in 0..block_size {
+      invariant batch[..end] == before[..end]
+      invariant every j in 0..k { batch[end + j] == code_of(ray, drops.nth_mask(lift, j)) }
+
+      proof code_by_parts(from, direction, drops.nth_mask(lift, k))
+      batch[end + k] = block[k] | u16(direction << 8)
+    }
+
+    proof drops.table_counts(lift, reaches[ray], 0)
+    prove batch[end..end + drops.mask_count(lift, reaches[ray])]
+      == ray_codes(ray, lift, reaches[ray])
+    end += drops.mask_count(lift, reaches[4 * from + direction])
+  }
+
+  end
+}
+
+inline fn write_spreads(
+  edit batch: Batch,
+  start: Int,
+  reaches: Reaches,
+  from: Square,
+  lift: Lift,
+) -> Int {
+  proved require 0 <= start and start + tower_codes(reaches, from, lift, 4).size <= batch_size
+  claim start <= result <= batch_size
+    and batch[..result] == (old batch)[..start] + tower_codes(reaches, from, lift, 4)
+
+  var end = start
+  proof tower_sizes(reaches, from, lift)
+  for direction in 0..4 {
+    invariant start <= end <= batch_size
+    invariant batch[..end] == (old batch)[..start] + tower_codes(reaches, from, lift, direction)
+
+    spec before = batch
+    ray = 4 * from + direction
+    count = drops.mask_count(lift, reaches[ray])
+    var written = 0
+    while written < count {
+      invariant 0 <= written <= 256 and written % block_size == 0 and batch[..end] == before[..end]
+      invariant every j in 0..min(written, count) {
+        batch[end + j] == code_of(ray, drops.nth_mask(lift, j))
+      }
+
+      spec earlier = batch
+      block = drops.block_of(lift, written, u16(ray) << 8)
+      for k in 0..block_size {
+        invariant batch[..end + written] == earlier[..end + written]
+        invariant every j in written..written + k {
+          batch[end + j] == code_of(ray, drops.nth_mask(lift, j))
+        }
+
+        batch[end + written + k] = block[k]
+      }
+
+      written += block_size
+    }
+
+    prove batch[end..end + count] == ray_codes(ray, lift, reaches[ray])
+    end += count
+  }
+
+  end
 }
 
 // Returns move number `n`, counting from 0, without listing those before it.
@@ -147,6 +275,10 @@ inline fn count_spreads(
 }
 
 inline fn spread_count(reaches: Reaches, from: Square, lift: Lift) -> Int {
+  claim result == tower_codes(reaches, from, lift, 4).size
+  claim 0 <= result < 1024
+
+  proof tower_sizes(reaches, from, lift)
   var count = 0
   for direction in 0..4 {
     count += drops.mask_count(lift, reaches[4 * from + direction])
