@@ -1,6 +1,8 @@
 // The rules of SPEC.md, each as a claim about the package's real calls. Nothing runs this file, and
 // it has no "pub module" line, so users can't import it.
-import ./engine/game { Game, Undo, plan_of, spread_is_possible }
+import ./engine/game {
+  Game, Undo, legal_moves_are_listed, moves_are_in_order, plan_of, spread_is_possible,
+}
 import ./engine/move { Move, drops_are_left }
 import ./engine/spread
 import ./engine/tower { Player }
@@ -164,4 +166,41 @@ pub fn make_placement(edit game: Game, move: Move) {
   }
 
   _ = game.make(move)
+}
+
+// A loop over the moves meets each legal one and no other. Their ranks rise, so none comes twice.
+pub fn list_moves(game: Game) -> List<Move> {
+  proved require game.is_sound()
+  claim every move: Move {
+    result.has(move) == (move.is_well_formed() and game.is_legal(move))
+  }
+
+  claim every later in 0..result.size {
+    every earlier in 0..later {
+      result[earlier].rank() < result[later].rank() and result[earlier] != result[later]
+    }
+  }
+
+  spec codes = game.move_codes()
+  var listed = List<Move>()
+  for move in game.moves() {
+    invariant _rest.is_sound()
+      and listed.size <= codes.size
+      and _rest.codes() == codes[listed.size..]
+    invariant every at, earlier in listed { earlier.code == codes[at] }
+
+    listed.push(move)
+  }
+
+  proof {
+    moves_are_in_order(game)
+    prove every move: Move {
+      listed.has(move) == (move.is_well_formed() and game.is_legal(move))
+    } by {
+      legal_moves_are_listed(game, move)
+      if codes.find(move.code) is some(at) { prove listed[at] == move }
+    }
+  }
+
+  listed
 }

@@ -219,6 +219,17 @@ pub proof fn lines_are_measured(board: Board, from: Square, direction: Direction
   claim board.has_line(from, direction, length) == (length <= board.reach(from, direction))
 }
 
+pub proof fn neighbors_are_known(board: Board, from: Square) {
+  claim has(board.with_a_neighbor, from) == (board.has(from) and can_leave(board.reaches, from))
+  claim board.reach(from, :up) + board.reach(from, :down) < max_side
+  claim board.reach(from, :right) + board.reach(from, :left) < max_side
+
+  prove every direction in Direction.all {
+    reach = board.reach(from, direction)
+    reach == 0 or has_step(board.squares, from, direction, reach)
+  }
+}
+
 pub proof fn line_is_on_board(board: Board, from: Square, direction: Direction, length: Int) {
   require length >= 1, board.has_line(from, direction, length)
   claim 0 <= from + length * direction.step < 64 and board.has(from + length * direction.step)

@@ -1,7 +1,7 @@
 // A game in progress. It's one plain value with no heap memory, so it's cheap to copy.
 part diagram, finishing, line, listing, outcome, outlook, overflow, play, search, soon
 part soundness, threats
-part proofs/batching, proofs/making, proofs/unmaking
+part proofs/batching, proofs/completeness, proofs/making, proofs/unmaking
 
 import ./board { Board, Direction, Ray, Reaches, Square, Squares }
 import ./drops { DropMask, Lift, block_size }

@@ -38,10 +38,19 @@ pub spec fn Moves.is_sound(self) -> Bool {
   @at <= @end and are_batchable(@towers, @reaches, @carry_limit, @sources)
 }
 
+pub spec fn Game.move_codes(self) -> [u16] {
+  (placements, sources) = @starts()
+  placement_codes(placements)
+    + spread_codes(@towers, @rules.board.reaches, @rules.carry_limit, sources)
+}
+
 // Returns each legal move once: the placements, and then the spreads.
 pub inline fn Game.moves(self) -> Moves {
   claim never allocates
+  claim result.codes() == @move_codes()
+  claim if @is_sound() { result.is_sound() }
 
+  proof if @is_sound() { sources_are_batchable(self) }
   (placements, sources) = @starts()
   Moves {
     towers: @towers,

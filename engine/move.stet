@@ -29,6 +29,17 @@ pub inline fn with_mask(from: Square, direction: Direction, mask: DropMask) -> M
 
 pub inline fn Move.is_placement(self) -> Bool { @drop_mask() == 0 }
 
+// Whether this is a code that `place` or `with_mask` could make.
+pub spec fn Move.is_well_formed(self) -> Bool {
+  not @is_placement() or self == Move.place(@square())
+}
+
+// Placements are listed first, by square. Spreads follow by square, direction, distance and mask.
+pub spec fn Move.rank(self) -> Int {
+  if @is_placement() { return @square() }
+  64 + 4096 * (4 * @square() + Int(@direction())) + drops.rank_of(@drop_mask())
+}
+
 // Returns where a piece is placed, or where a spread starts.
 pub inline fn Move.square(self) -> Square { @code >> 10 }
 
