@@ -230,18 +230,30 @@ inline fn write_spreads(
 // Returns move number `n`, counting from 0, without listing those before it.
 pub inline fn Moves.get(self, n: Int) -> Move? {
   claim never allocates
+  claim if @is_sound() { result?.code == @codes().get(n) }
 
-  if n < 0 { return none }
-  if n < @end - @at { return move.of_code(@batch[@at + n]) }
+  proof placements_are_counted(@placements)
+  proof spreads_are_few(@towers, @reaches, @carry_limit, @sources)
+  index = try Size.of(n)
+  if index < @end - @at { return move.of_code(@batch[@at + index]) }
 
-  var left = n - (@end - @at), placements = @placements, sources = @sources
+  var left = index - (@end - @at), placements = @placements, sources = @sources
   if left < placements.count_ones() {
-    for _ in 0..left { placements = masks.clear_first_set_bit(placements) }
-    return Move.place(placements.trailing_zeros())
+    for passed in 0..left {
+      invariant placement_codes(placements) == placement_codes(@placements)[passed..]
+
+      placements = masks.clear_first_set_bit(placements)
+    }
+
+    return Move.place(try board.pop_square(edit placements))
   }
 
   left -= placements.count_ones()
+  spec wanted = spread_codes(@towers, @reaches, @carry_limit, sources).get(left)
   while board.pop_square(edit sources) is some(from) {
+    invariant left >= 0
+      and spread_codes(@towers, @reaches, @carry_limit, sources).get(left) == wanted
+
     lift = lift_of(@towers[from], @carry_limit)
     count = spread_count(@reaches, from, lift)
     if left < count { return nth_spread(@reaches, from, lift, left) }
@@ -256,15 +268,19 @@ pub inline fn Moves.first(self) -> Move? { @get(0) }
 // Counts the moves that are left, without listing them.
 pub inline fn Moves.count(self) -> Int {
   claim never allocates
+  claim if @is_sound() { result == @codes().size }
 
+  proof placements_are_counted(@placements)
   @end - @at + @placements.count_ones() + count_spreads(@towers, @reaches, @carry_limit, @sources)
 }
 
 // Counts the legal moves without listing them.
 pub inline fn Game.move_count(self) -> Int {
   claim never allocates
+  claim result == @move_codes().size
 
   (placements, sources) = @starts()
+  proof placements_are_counted(placements)
   placements.count_ones()
     + count_spreads(@towers, @rules.board.reaches, @rules.carry_limit, sources)
 }
@@ -275,11 +291,22 @@ inline fn count_spreads(
   carry_limit: CarryLimit,
   sources: Squares,
 ) -> Int {
+  spec all = spread_codes(towers, reaches, carry_limit, sources)
+  claim result == all.size
+  claim 0 <= result <= 64 * 1024
+
   var count = 0, rest = sources
-  while board.pop_square(edit rest) is some(from) {
+  for done in 0..sources.count_ones() {
+    invariant 0 <= count <= 1024 * done
+    invariant rest.count_ones() == sources.count_ones() - done
+    invariant count + spread_codes(towers, reaches, carry_limit, rest).size == all.size
+
+    proof clearing_a_bit(rest)
+    from = board.pop_square(edit rest) else break
     count += spread_count(reaches, from, lift_of(towers[from], carry_limit))
   }
 
+  proof clearing_a_bit(rest)
   count
 }
 
@@ -298,7 +325,10 @@ inline fn spread_count(reaches: Reaches, from: Square, lift: Lift) -> Int {
 
 // This has no branch, since a random move's direction can't be predicted.
 inline fn nth_spread(reaches: Reaches, from: Square, lift: Lift, n: Int) -> Move {
+  claim if tower_codes(reaches, from, lift, 4).get(n) is some(code) { result.code == code }
+
   var ray = 4 * from, index = n, passed = 0
+  proof tower_sizes(reaches, from, lift)
   for direction in 0..3 {
     passed += drops.mask_count(lift, reaches[4 * from + direction])
     ray += Int(n >= passed)

@@ -17,7 +17,11 @@ pub inline fn Game.winner(self) -> Player? {
   claim never allocates
   claim if @is_sound() and @has_goal(@turn.opponent()) { result == @turn.opponent() }
   claim if @is_sound() and @has_goal(@turn) and not @has_goal(@turn.opponent()) { result == @turn }
+  claim if @is_sound() and @is_open() {
+    result == if @move_codes().is_empty() { @turn.opponent() } else { none }
+  }
 
+  proof if @is_sound() { starts_have_moves(self) }
   if @goal_winner() is some(winner) { return winner }
   if @placements(@turn) | @sources(@turn) != 0 { none } else { @turn.opponent() }
 }

@@ -73,6 +73,31 @@ proof fn clearing_a_bit(squares: Squares) {
   } by bits
 }
 
+proof fn placements_are_counted(squares: Squares) {
+  claim placement_codes(squares).size == squares.count_ones()
+  decreases squares
+
+  clearing_a_bit(squares)
+  if squares != 0 { placements_are_counted(masks.clear_first_set_bit(squares)) }
+}
+
+proof fn spreads_are_few(
+  towers: [Tower; 64],
+  reaches: Reaches,
+  limit: CarryLimit,
+  sources: Squares,
+) {
+  claim spread_codes(towers, reaches, limit, sources).size <= 1024 * sources.count_ones()
+  decreases sources
+
+  clearing_a_bit(sources)
+  if sources != 0 {
+    from = sources.trailing_zeros()
+    tower_sizes(reaches, from, lift_of(towers[from], limit))
+    spreads_are_few(towers, reaches, limit, masks.clear_first_set_bit(sources))
+  }
+}
+
 proof fn first_is_batchable(
   towers: [Tower; 64],
   reaches: Reaches,

@@ -284,3 +284,14 @@ proof fn source_is_batchable(game: Game, from: Square) {
   drops.table_counts(lift, reaches[4 * from + 2], 0)
   drops.table_counts(lift, reaches[4 * from + 3], 0)
 }
+
+proof fn starts_have_moves(game: Game) {
+  require game.is_sound()
+  claim game.move_codes().is_empty() == (game.starts().0 | game.starts().1 == 0)
+
+  sources = game.starts().1
+  sources_are_batchable(game)
+  if sources != 0 {
+    first_is_batchable(game.towers, game.rules.board.reaches, game.rules.carry_limit, sources)
+  }
+}
