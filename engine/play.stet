@@ -179,7 +179,11 @@ pub inline fn Game.unmake(edit self, undo: Undo) {
   @towers[undo.move.square()] = undo.source
   @towers[undo.move.target()] = undo.target
   mask = u64(undo.move.drop_mask())
-  if mask == 0 { @hands[Int(undo.mover)] += 1 }
+  if mask == 0 {
+    edit hand = @hands[Int(undo.mover)]
+    hand = hand.checked_add(1) else undo_does_not_fit()
+  }
+
   proof if is_spread { undoing_starts(plan) }
 
   // One test passes over the usual move, which went at most one square and pushed nothing out.
@@ -227,12 +231,16 @@ inline fn Game.pick_up(edit self, move: Move, plan: ProofOnly<Spread>) {
     proof if is_fit { picking_up(plan, @towers, steps) }
     count = rest.trailing_zeros() + 1
     ray = board.advance(ray)
-    @towers[board.start_of(ray)] = @tower(board.start_of(ray)).split(count).0
+    edit stack = @towers[board.start_of(ray)]
+    stack = tower.of_word(stack.word >> count) else undo_does_not_fit()
     rest >>= count
   }
 
   proof if is_fit { drops_are_left(move, steps) }
 }
+
+// The latest move's own Undo never gets here.
+fn undo_does_not_fit() -> never { panic("an Undo from another game had this game's hash") }
 
 // Whether this is the Undo that `unmake` would accept. It compares 64-bit hashes.
 pub inline fn Game.is_latest(self, undo: Undo) -> Bool {
