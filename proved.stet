@@ -11,6 +11,7 @@ import ./engine/tower { Player }
 // Undoing it all then restores the position exactly.
 pub fn play_and_take_back(start: Game, moves: [Move]) -> (Game, Game) {
   proved require start.is_sound()
+  claim never panics except [Game.finish_with_overflow, Game.spill_from, Game.put_back]
   spec played = result.0
   claim every player in Player.all {
     played.on_board(player) + played.in_hand(player) + played.captured(player) == start.rules.pieces
@@ -171,6 +172,7 @@ pub fn make_placement(edit game: Game, move: Move) {
 // A loop over the moves meets each legal one and no other. Their ranks rise, so none comes twice.
 pub fn list_moves(game: Game) -> List<Move> {
   proved require game.is_sound()
+  claim never panics
   claim every move: Move {
     result.has(move) == (move.is_well_formed() and game.is_legal(move))
   }
