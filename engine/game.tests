@@ -100,3 +100,79 @@ test "a move that misses the parries leaves the opponent a win" (seed: u64) {
     }
   }
 }
+
+fn Game.after(self, move: Move) -> Game {
+  var next = copy self
+  _ = next.make(move) catch _ { panic("{move} was listed") }
+  next
+}
+
+// Whether two of the player's movable tops share no row or column, so that no move can cover both.
+fn Game.is_scattered(self, player: Player) -> Bool {
+  tops = List.filled_by(64, square => square).filter(square => board.has(@sources(player), square))
+  tops.any(a => tops.any(b => a / 8 != b / 8 and a % 8 != b % 8))
+}
+
+// Whether the player to move has the kind of reply that the search counts on when it skips a move.
+fn Game.has_safe_reply(self) -> Bool {
+  defender = @turn
+  steps = @moves().filter(move => move.carried() == 1)
+  match @rules.goal {
+    :last_move => steps.any(step => @after(step).is_scattered(defender))
+    :captures(target) => {
+      target - @captured(defender) > min(@rules.carry_limit, @rules.height_limit)
+        and steps.any(
+          step => @tower(step.target()).is_empty() and @after(step).is_scattered(defender)
+        )
+    }
+    :road => {
+      var game = copy self
+      can_wait = @moves().any(move => move.is_placement()) and @is_scattered(defender)
+      (can_wait and game.threat() is none) or game.winning_move() is not none
+    }
+  }
+}
+
+// Positions under each kind of goal that aren't over, and in which no move wins at once.
+fn quiet_games(seed: u64) -> List<Game> {
+  var rng = random.new(seed), games = List<Game>()
+  for start in [
+    random_game(edit rng, 4).0,
+    played_game(edit rng, 1 + rng.below(4), 1 + rng.below(4)),
+  ] {
+    for goal in [rules.Goal.last_move, :road, :captures(2 + rng.below(9))] {
+      var game = Game { ..start, rules: Rules { ..start.rules, goal }, is_known_open: false }
+      if game.winner() is none and game.winning_move() is none { games.push(game) }
+    }
+  }
+
+  games
+}
+
+// A shortcut that's wrong seldom loses a win, since the defender usually has some other reply. So
+// this checks the reason for skipping each move, and not just the search's answer.
+test "a move that's skipped as no quick win leaves the defender a safe reply" (seed: u64) {
+  set_time_limit(120s)
+  var games = quiet_games(seed)
+  for edit game in games {
+    var tried = List<Move>()
+    _ = game.first_hopeful_move((edit _, move) => {
+      tried.push(move)
+      false
+    })
+
+    for move in game.moves() {
+      after = game.after(move)
+      if after.winner() is none and not tried.has(move) { expect after.has_safe_reply() }
+    }
+  }
+}
+
+test "a defender who is sure of a safe move can place a piece, whatever is played" (seed: u64) {
+  for game in quiet_games(seed) {
+    if game.rules.goal is :last_move or not game.is_opponent_sure_of_a_safe_move() { continue }
+    for move in game.moves() {
+      expect game.after(move).placements(game.turn.opponent()) != 0
+    }
+  }
+}

@@ -11,20 +11,26 @@ inline fn Game.is_opponent_sure_of_a_safe_move(self) -> Bool {
 // Returns the first listed move that wins within two or three plies, given that none wins at once.
 fn Game.first_quick_win(edit self, plies: u8, edit killers: Killers) -> Move? {
   if plies == 2 and @is_opponent_sure_of_a_safe_move() { return none }
+  @first_hopeful_move((edit game, move) => game.is_forcing(move, plies, edit killers))
+}
+
+// Returns the first listed move that's forcing, and doesn't ask about those that leave a safe
+// reply.
+inline fn Game.first_hopeful_move(edit self, is_forcing: fn(edit Game, Move) -> Bool) -> Move? {
   match @rules.goal {
-    :last_move => @first_trapping_move(plies, edit killers)
-    :captures(target) => @first_capturing_move(target, plies, edit killers)
-    :road => @first_threatening_move(plies, edit killers)
+    :last_move => @first_trapping_move(is_forcing)
+    :captures(target) => @first_capturing_move(target, is_forcing)
+    :road => @first_threatening_move(is_forcing)
   }
 }
 
-inline fn Game.first_trapping_move(edit self, plies: u8, edit killers: Killers) -> Move? {
+inline fn Game.first_trapping_move(edit self, is_forcing: fn(edit Game, Move) -> Bool) -> Move? {
   tops = @sources(@turn.opponent())
   squares = @rules.board.squares
   @first_move(
     if can_scatter(tops, squares) { 0 } else { everywhere },
     (_, landing) => not can_scatter(tops & ~landing, squares),
-    (edit game, move) => game.is_forcing(move, plies, edit killers),
+    is_forcing,
   )
 }
 
@@ -44,8 +50,7 @@ inline fn steps_out_of_line(from: Square, other: Square) -> Squares {
 inline fn Game.first_capturing_move(
   edit self,
   target: Int,
-  plies: u8,
-  edit killers: Killers,
+  is_forcing: fn(edit Game, Move) -> Bool,
 ) -> Move? {
   tops = @sources(@turn.opponent())
   empty = @empty
@@ -61,7 +66,7 @@ inline fn Game.first_capturing_move(
     (edit game, move) => {
       is_hopeless =
         move.is_placement() and needed > 0 and can_idle(tops, empty & ~board.only(move.square()))
-      not is_hopeless and game.is_forcing(move, plies, edit killers)
+      not is_hopeless and is_forcing(edit game, move)
     },
   )
 }
@@ -75,7 +80,7 @@ inline fn can_idle(tops: Squares, empty: Squares) -> Bool {
 }
 
 // A defender who can wait is only beaten by a move that threatens a road.
-inline fn Game.first_threatening_move(edit self, plies: u8, edit killers: Killers) -> Move? {
+inline fn Game.first_threatening_move(edit self, is_forcing: fn(edit Game, Move) -> Bool) -> Move? {
   tops = @sources(@turn.opponent())
   placements = @placements(@turn.opponent())
   parries = @parries()
@@ -91,7 +96,7 @@ inline fn Game.first_threatening_move(edit self, plies: u8, edit killers: Killer
       is_hopeless = not move.is_placement()
         and can_wait(tops & ~move.landing(), placements & ~move.landing())
         and not game.could_threaten(outlook, move)
-      not is_hopeless and game.is_forcing(move, plies, edit killers)
+      not is_hopeless and is_forcing(edit game, move)
     },
   )
 }
