@@ -1,5 +1,5 @@
 // Roads: chains of squares that touch along their edges, and join opposite sides of the board.
-part proofs/chains
+part proofs/chains, proofs/gaps
 
 import ./board { Board, Squares, bottom_row, left_column }
 
@@ -117,7 +117,9 @@ pub inline fn Sides.gaps(self, tops: Squares) -> Gaps { @gaps_through([tops; 4],
 
 // Lets each side's chains run through its own set of squares. The four floods share a vector.
 pub inline fn Sides.gaps_through(self, squares: [Squares; 4], tops: Squares) -> Gaps {
-  edges = [@upward.near, @upward.far, @across.near, @across.far]
+  claim @has_gaps(result, squares, tops)
+
+  edges = @edges()
   var reached = edges
   loop {
     var grown = [u64(0); 4], changed: u8 = 0
@@ -129,12 +131,25 @@ pub inline fn Sides.gaps_through(self, squares: [Squares; 4], tops: Squares) -> 
       changed |= if (grown[k] ^ reached[k]) & squares[k] == 0 { 0 } else { u8(1) << k }
     }
 
+    prove every k in 0..4 { changed != 0 or is_closed(edges[k], squares[k], grown[k]) } by {
+      flood_settles(edges[k], squares[k], reached[k])
+    }
+
     reached = grown
     if changed == 0 { break }
   }
 
+  spec floods = reached
   for k in 0..4 { reached[k] &= @squares & ~tops }
+  prove every k in 0..4 { is_gap(edges[k], squares[k], @squares & ~tops, reached[k]) } by {
+    flood_has_gap(edges[k], squares[k], @squares & ~tops, floods[k])
+  }
+
   Gaps { by_side: reached }
+}
+
+inline fn Sides.edges(self) -> [Squares; 4] {
+  [@upward.near, @upward.far, @across.near, @across.far]
 }
 
 // The squares that would each complete a road.
@@ -196,4 +211,13 @@ pub inline fn with_neighbors(squares: Squares) -> Squares {
 
 spec fn has(squares: Squares, square: Int) -> Bool {
   0 <= square < 64 and (squares >> square) & 1 == 1
+}
+
+// Whether some flood from each side, through that side's squares, ends at no square but these gaps.
+pub spec fn Sides.has_gaps(self, gaps: Gaps, through: [Squares; 4], tops: Squares) -> Bool {
+  opaque
+
+  every k in 0..4 {
+    is_gap(@edges()[k], through[k], @squares & ~tops, gaps.by_side[k])
+  }
 }
