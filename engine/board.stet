@@ -255,6 +255,20 @@ pub inline fn line(from: Square, direction: Direction, length: Int) -> Squares {
   lines_from_a1[Int(direction)][length].rotate_left(from)
 }
 
+pub proof fn line_has_steps(from: Square, direction: Direction, length: Int, step: Int) {
+  require 1 <= step <= length < max_side
+
+  spec offset = (step * direction.step).floor_mod(64)
+  claim has(line(from, direction, length), (from + step * direction.step).floor_mod(64))
+
+  prove has(lines_from_a1[Int(direction)][length], offset) by { cases direction, length, step }
+  rotation_moves(lines_from_a1[Int(direction)][length], from, offset)
+}
+
+proof fn rotation_moves(squares: Squares, from: Square, offset: Square) {
+  claim has(squares.rotate_left(from), (from + offset) % 64) == has(squares, offset) by bits
+}
+
 // These wrap around the word when they go down or left, and rotating brings them back.
 const lines_from_a1 = wrapped_lines()
 
@@ -272,6 +286,34 @@ fn wrapped_lines() -> [[Squares; max_side]; 4] {
 
 // Returns the squares up to `length` away in any direction, as if the board were full size.
 pub inline fn around(from: Square, length: Int) -> Squares { crosses[length][from] }
+
+pub proof fn around_has_steps(from: Square, direction: Direction, length: Int, step: Int) {
+  require 1 <= step <= length <= max_side, has_step(u64.max_value(), from, direction, step)
+  claim 0 <= from + step * direction.step < 64
+    and has(around(from, length), from + step * direction.step)
+  decreases length
+
+  if step == length {
+    around_has_end(from, direction, length)
+  } else {
+    around_has_steps(from, direction, length - 1, step)
+    around_grows(from, length)
+  }
+}
+
+proof fn around_has_end(from: Square, direction: Direction, length: Side) {
+  require has_step(u64.max_value(), from, direction, length)
+  claim 0 <= from + length * direction.step < 64
+    and has(around(from, length), from + length * direction.step)
+
+  cases length, direction, from
+}
+
+proof fn around_grows(from: Square, length: Side) {
+  claim around(from, length - 1) & ~around(from, length) == 0
+
+  cases length, from
+}
 
 const crosses = all_crosses()
 
@@ -291,6 +333,10 @@ fn all_crosses() -> [[Squares; 64]; max_side + 1] {
 
 // Whether one row or one column has all of these squares.
 pub inline fn are_in_line(squares: Squares) -> Bool {
+  claim result == any at in 0..8 {
+    squares & ~(bottom_row << (8 * at)) == 0 or squares & ~(left_column << at) == 0
+  } by bits
+
   first = squares.trailing_zeros() % 64
   (squares & ~row_through(first) == 0) | (squares & ~column_through(first) == 0)
 }

@@ -1,12 +1,17 @@
 // A game in progress. It's one plain value with no heap memory, so it's cheap to copy.
 part diagram, finishing, line, listing, outcome, outlook, overflow, play, search, soon
 part soundness, threats
-part proofs/batching, proofs/completeness, proofs/making, proofs/unmaking
+part proofs/batching
+part proofs/completeness
+part proofs/gains
+part proofs/making
+part proofs/threatening
+part proofs/unmaking
 
 import ./board { Board, Direction, Ray, Reaches, Square, Squares }
 import ./drops { DropMask, Lift, block_size }
 import ./move { Move, drops_are_left, drops_go_on, ray_advances, with_mask }
-import ./road
+import ./road { is_part }
 import ./rules { CarryLimit, Rules }
 import ./spread { Spread }
 import ./tower { Height, Player, Tower }

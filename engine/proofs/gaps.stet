@@ -411,3 +411,8 @@ pub proof fn road_meets_prospects(
     )
   }
 }
+
+pub proof fn gaps_are_not_tops(sides: Sides, gaps: Gaps, through: [Squares; 4], tops: Squares) {
+  require sides.has_gaps(gaps, through, tops)
+  claim every side in 0..4 { gaps.by_side[side] & tops == 0 }
+}

@@ -47,7 +47,7 @@ pub proof fn step_fits(spread: Spread, step: Int) {
   tower.joining(spread.kept(step), spread.dropped(step))
 }
 
-proof fn step_keeps_counts(spread: Spread, step: Int, player: Player) {
+pub proof fn step_keeps_counts(spread: Spread, step: Int, player: Player) {
   require spread.is_possible(), 1 <= step <= spread.move.distance()
   claim spread.landed(step).count(player)
       + spread.spilled(step).count(player)

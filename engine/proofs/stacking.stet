@@ -150,3 +150,24 @@ pub proof fn count_is_of_pieces(stack: Tower, player: Player) {
     count_of_last(stack.pieces(), player)
   }
 }
+
+pub proof fn two_pieces_count(stack: Tower, a: Height, b: Height, player: Player) {
+  require stack.piece(a) == player, stack.piece(b) == player, a < b
+  claim stack.count(player) >= 2
+
+  cutting(stack, b)
+  cutting_keeps_counts(stack, b, player)
+  cutting_keeps_order(stack, b)
+  count_is_of_pieces(stack.below(b), player)
+  count_is_of_pieces(stack.upper(b), player)
+  prove stack.below(b).pieces()[stack.height() - b - 1] == player
+  prove stack.upper(b).pieces()[b - a - 1] == player
+}
+
+pub proof fn top_is_below(whole: Tower, count: Height) {
+  require count <= whole.height()
+  claim whole.below(count).top() == whole.piece(count)
+  claim count == 0 or whole.upper(count).top() == whole.top()
+
+  cutting(whole, count)
+}
