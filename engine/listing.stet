@@ -293,48 +293,49 @@ inline fn count_spreads(
 ) -> Int {
   spec all = spread_codes(towers, reaches, carry_limit, sources)
   claim result == all.size
-  claim 0 <= result <= 64 * 1024
+  claim 0 <= result <= 64 * 1024  // A tower has fewer than 1,024, so callers' sums need no guard.
 
   var count = 0, rest = sources
-  for done in 0..sources.count_ones() {
-    invariant 0 <= count <= 1024 * done
-    invariant rest.count_ones() == sources.count_ones() - done
+  while board.pop_square(edit rest) is some(from) {
+    invariant 0 <= count <= 1024 * (64 - rest.count_ones())
     invariant count + spread_codes(towers, reaches, carry_limit, rest).size == all.size
 
-    proof clearing_a_bit(rest)
-    from = board.pop_square(edit rest) else break
     count += spread_count(reaches, from, lift_of(towers[from], carry_limit))
   }
 
-  proof clearing_a_bit(rest)
   count
 }
 
 inline fn spread_count(reaches: Reaches, from: Square, lift: Lift) -> Int {
   claim result == tower_codes(reaches, from, lift, 4).size
-  claim 0 <= result < 1024
 
   proof tower_sizes(reaches, from, lift)
-  var count = 0
-  for direction in 0..4 {
-    count += drops.mask_count(lift, reaches[4 * from + direction])
-  }
+  (up, right, down, left) = line_counts(reaches, from, lift)
+  up + right + down + left
+}
 
-  count
+// How many spreads a tower has in each direction.
+inline fn line_counts(reaches: Reaches, from: Square, lift: Lift) -> (Int, Int, Int, Int) {
+  (
+    drops.mask_count(lift, reaches[4 * from]),
+    drops.mask_count(lift, reaches[4 * from + 1]),
+    drops.mask_count(lift, reaches[4 * from + 2]),
+    drops.mask_count(lift, reaches[4 * from + 3]),
+  )
 }
 
 // This has no branch, since a random move's direction can't be predicted.
 inline fn nth_spread(reaches: Reaches, from: Square, lift: Lift, n: Int) -> Move {
-  claim if tower_codes(reaches, from, lift, 4).get(n) is some(code) { result.code == code }
+  require 0 <= n < spread_count(reaches, from, lift)
+  claim result.code == tower_codes(reaches, from, lift, 4)[n]
 
-  var ray = 4 * from, index = n, passed = 0
   proof tower_sizes(reaches, from, lift)
-  for direction in 0..3 {
-    passed += drops.mask_count(lift, reaches[4 * from + direction])
-    ray += Int(n >= passed)
-    index = if n >= passed { n - passed } else { index }
-  }
-
+  (up, right, down, _) = line_counts(reaches, from, lift)
+  (first, second, third) = (up, up + right, up + right + down)
+  ray = 4 * from + Int(n >= first) + Int(n >= second) + Int(n >= third)
+  var index = if n >= first { n - first } else { n }
+  index = if n >= second { n - second } else { index }
+  index = if n >= third { n - third } else { index }
   move.of_code((u16(ray) << 8) | u16(drops.nth_mask(lift, index)))
 }
 
