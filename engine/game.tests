@@ -151,21 +151,28 @@ fn quiet_games(seed: u64) -> List<Game> {
 
 // A shortcut that's wrong seldom loses a win, since the defender usually has some other reply. So
 // this checks the reason for skipping each move, and not just the search's answer.
+fn expect_safe_replies(start: Game) {
+  var game = copy start, tried = List<Move>()
+  _ = game.first_hopeful_move((edit _, move) => {
+    tried.push(move)
+    false
+  })
+
+  for move in game.moves() {
+    after = game.after(move)
+    if after.winner() is none and not tried.has(move) { expect after.has_safe_reply() }
+  }
+}
+
 test "a move that's skipped as no quick win leaves the defender a safe reply" (seed: u64) {
   set_time_limit(120s)
-  var games = quiet_games(seed)
-  for edit game in games {
-    var tried = List<Move>()
-    _ = game.first_hopeful_move((edit _, move) => {
-      tried.push(move)
-      false
-    })
+  for game in quiet_games(seed) { expect_safe_replies(game) }
+}
 
-    for move in game.moves() {
-      after = game.after(move)
-      if after.winner() is none and not tried.has(move) { expect after.has_safe_reply() }
-    }
-  }
+test "a spread can take the last square that the defender could wait on" {
+  board = Board.parse(". . # . .\n. # # # .\n# # . . #")
+  rules = Rules { ..notched, board, goal: :road }
+  expect_safe_replies(Game.set_up(rules, "ww . # b w\nb # # # b\n# # b w #"))
 }
 
 test "a defender who is sure of a safe move can place a piece, whatever is played" (seed: u64) {
