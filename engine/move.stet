@@ -14,6 +14,8 @@ pub inline fn Move.place(square: Square) -> Move { Move { code: u16(square) << 1
 // Lifts pieces off a tower, and leaves drops[0] of them on the next square, drops[1] on the one
 // after, and so on. It's none unless the drops are all positive, and come to between 1 and 8.
 pub fn Move.spread(from: Square, direction: Direction, counts: [Int]) -> Move? {
+  claim if result is some(move) { move.is_well_formed() }
+
   with_mask(from, direction, try drops.mask_of(counts))
 }
 
@@ -180,6 +182,8 @@ pub fn Move.drops(self) -> List<Int> {
 // from c3 and drops one and then two to the right. The other directions are <, + for up and - for
 // down. A lift of 1 can be left out, and so can a single drop.
 pub fn Move.parse(text: Str) -> Move? {
+  claim if result is some(move) { move.is_well_formed() }
+
   if board.parse_square(text) is some(square) { return Move.place(square) }
 
   lift = (try text.get(0)).to_digit(10)
