@@ -81,7 +81,6 @@ pub fn make_spread(edit game: Game, move: Move) {
     spread_is_possible(start, move)
     spread.square_by_square(plan, move.distance())
     spread.step_is_on_line(plan, 0)
-    drops_are_left(move, move.distance())
     tower.cutting_keeps_order(plan.source(), move.carried())
     overflow_is_counted(start, move, move.distance(), :white)
     overflow_is_counted(start, move, move.distance(), :black)

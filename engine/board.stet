@@ -154,11 +154,7 @@ pub fn Board.parse(drawing: Str) -> Board fails BoardError {
 
   var squares: Squares = 0
   for row, cells in grid {
-    invariant is_within(squares, columns, rows)
-
     for column, cell in cells {
-      invariant is_within(squares, columns, rows)
-
       if cell == "#" { continue }
       if cell != "." { fail BoardError.unknown_symbol(cell) }
       squares |= only(square_at(column, row))
@@ -196,8 +192,6 @@ fn measure_reach(squares: Squares, from: Square, direction: Direction) -> Reach 
   claim is_reach(squares, from, direction, result)
 
   for distance in 1..max_side {
-    invariant every steps in 1..distance { has_step(squares, from, direction, steps) }
-
     to = Square.of(from + distance * direction.step) else return u8(distance - 1)
     is_in_line = direction is :up | :down or row_of(to) == row_of(from)
     if not is_in_line or not has(squares, to) { return u8(distance - 1) }
@@ -223,18 +217,11 @@ pub proof fn neighbors_are_known(board: Board, from: Square) {
   claim has(board.with_a_neighbor, from) == (board.has(from) and can_leave(board.reaches, from))
   claim board.reach(from, :up) + board.reach(from, :down) < max_side
   claim board.reach(from, :right) + board.reach(from, :left) < max_side
-
-  prove every direction in Direction.all {
-    reach = board.reach(from, direction)
-    reach == 0 or has_step(board.squares, from, direction, reach)
-  }
 }
 
 pub proof fn line_is_on_board(board: Board, from: Square, direction: Direction, length: Int) {
   require length >= 1, board.has_line(from, direction, length)
   claim 0 <= from + length * direction.step < 64 and board.has(from + length * direction.step)
-
-  prove has_step(board.squares, from, direction, length)
 }
 
 // Returns how many squares there are in a line from this one, before an edge or a hole.
@@ -261,7 +248,7 @@ pub proof fn line_has_steps(from: Square, direction: Direction, length: Int, ste
   spec offset = (step * direction.step).floor_mod(64)
   claim has(line(from, direction, length), (from + step * direction.step).floor_mod(64))
 
-  prove has(lines_from_a1[Int(direction)][length], offset) by { cases direction, length, step }
+  prove has(lines_from_a1[Int(direction)][length], offset)
   rotation_moves(lines_from_a1[Int(direction)][length], from, offset)
 }
 
@@ -311,8 +298,6 @@ proof fn around_has_end(from: Square, direction: Direction, length: Side) {
 
 proof fn around_grows(from: Square, length: Side) {
   claim around(from, length - 1) & ~around(from, length) == 0
-
-  cases length, from
 }
 
 const crosses = all_crosses()

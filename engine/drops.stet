@@ -55,15 +55,11 @@ pub spec fn is_within(mask: DropMask, lift: Int, reach: Int) -> Bool {
 pub proof fn table_has_no_others(lift: Lift, reach: Distance, index: Int) {
   require 0 <= index < mask_count(lift, reach)
   claim is_within(nth_mask(lift, index), lift, reach)
-
-  cases lift
 }
 
 pub proof fn table_is_in_order(lift: Lift, reach: Distance, index: Int) {
   require 1 <= index < mask_count(lift, reach)
   claim rank_of(nth_mask(lift, index - 1)) < rank_of(nth_mask(lift, index))
-
-  cases lift
 }
 
 pub proof fn table_has_them_all(lift: Lift, reach: Distance, mask: DropMask) {
@@ -71,7 +67,7 @@ pub proof fn table_has_them_all(lift: Lift, reach: Distance, mask: DropMask) {
   claim any index in 0..mask_count(lift, reach) { nth_mask(lift, index) == mask }
 
   index = indexes[lift][mask]
-  prove index < mask_count(lift, reach) and nth_mask(lift, index) == mask by { cases lift }
+  prove index < mask_count(lift, reach) and nth_mask(lift, index) == mask
 }
 
 // Where each mask is in its row. Only that last proof reads this.
@@ -90,8 +86,6 @@ pub proof fn table_counts(lift: Lift, reach: Distance, other: Distance) {
   claim (mask_count(lift, reach) > 0) == (lift > 0 and reach > 0)
   claim lift > max_block_lift or mask_count(lift, reach) <= block_size
   claim reach + other > max_distance or mask_count(lift, reach) + mask_count(lift, other) <= 254
-
-  cases lift
 }
 
 // The masks in one vector of 16-bit codes, which is enough for all those of a small lift.
@@ -133,8 +127,6 @@ pub inline fn without_first(mask: DropMask) -> u64 {
 pub inline fn each_drop(mask: DropMask, visit: fn(Lift)) {
   var rest = u64(mask)
   while rest != 0 {
-    invariant rest < 256
-
     count = rest.trailing_zeros() + 1
     visit(count)
     rest >>= count

@@ -99,7 +99,6 @@ simd fn Moves.refill(edit self) {
   var end = write_placements(edit @batch, @placements), sources = @sources
   @placements = 0
   while sources != 0 {
-    invariant 0 <= end <= batch_size
     invariant @batch[..end] + spread_codes(@towers, @reaches, @carry_limit, sources) == all
     invariant if is_sound {
       are_batchable(@towers, @reaches, @carry_limit, sources) and (end > 0 or sources != 0)
@@ -128,7 +127,6 @@ inline fn write_placements(edit batch: Batch, squares: Squares) -> Int {
 
   var rest = squares
   count = squares.count_ones()
-  proof clearing_a_bit(squares)
   for at in 0..count {
     invariant rest.count_ones() == count - at
     invariant batch[..at] + placement_codes(rest) == placement_codes(squares)
@@ -166,13 +164,9 @@ inline fn write_few_spreads(
       invariant batch[..end] == before[..end]
       invariant every j in 0..k { batch[end + j] == code_of(ray, drops.nth_mask(lift, j)) }
 
-      proof code_by_parts(from, direction, drops.nth_mask(lift, k))
       batch[end + k] = block[k] | u16(direction << 8)
     }
 
-    proof drops.table_counts(lift, reaches[ray], 0)
-    prove batch[end..end + drops.mask_count(lift, reaches[ray])]
-      == ray_codes(ray, lift, reaches[ray])
     end += drops.mask_count(lift, reaches[4 * from + direction])
   }
 
@@ -191,9 +185,7 @@ inline fn write_spreads(
     and batch[..result] == (old batch)[..start] + tower_codes(reaches, from, lift, 4)
 
   var end = start
-  proof tower_sizes(reaches, from, lift)
   for direction in 0..4 {
-    invariant start <= end <= batch_size
     invariant batch[..end] == (old batch)[..start] + tower_codes(reaches, from, lift, direction)
 
     spec before = batch
@@ -206,21 +198,11 @@ inline fn write_spreads(
         batch[end + j] == code_of(ray, drops.nth_mask(lift, j))
       }
 
-      spec earlier = batch
       block = drops.block_of(lift, written, u16(ray) << 8)
-      for k in 0..block_size {
-        invariant batch[..end + written] == earlier[..end + written]
-        invariant every j in written..written + k {
-          batch[end + j] == code_of(ray, drops.nth_mask(lift, j))
-        }
-
-        batch[end + written + k] = block[k]
-      }
-
+      for k in 0..block_size { batch[end + written + k] = block[k] }
       written += block_size
     }
 
-    prove batch[end..end + count] == ray_codes(ray, lift, reaches[ray])
     end += count
   }
 
@@ -309,7 +291,6 @@ inline fn count_spreads(
 inline fn spread_count(reaches: Reaches, from: Square, lift: Lift) -> Int {
   claim result == tower_codes(reaches, from, lift, 4).size
 
-  proof tower_sizes(reaches, from, lift)
   (up, right, down, left) = line_counts(reaches, from, lift)
   up + right + down + left
 }
@@ -329,7 +310,6 @@ inline fn nth_spread(reaches: Reaches, from: Square, lift: Lift, n: Int) -> Move
   require 0 <= n < spread_count(reaches, from, lift)
   claim result.code == tower_codes(reaches, from, lift, 4)[n]
 
-  proof tower_sizes(reaches, from, lift)
   (up, right, down, _) = line_counts(reaches, from, lift)
   (first, second, third) = (up, up + right, up + right + down)
   ray = 4 * from + Int(n >= first) + Int(n >= second) + Int(n >= third)

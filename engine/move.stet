@@ -84,8 +84,6 @@ internal spec fn Move.ray_at(self, step: Int) -> Ray {
 pub proof fn ray_advances(move: Move, step: Int) {
   claim move.ray_at(0) == move.ray() and board.start_of(move.ray_at(step)) == move.square_at(step)
   claim board.advance(move.ray_at(step)) == move.ray_at(step + 1)
-
-  cases move.direction()
 }
 
 // How many steps along a spread's direction a square is. It's negative if they never get there.
@@ -141,7 +139,6 @@ pub proof fn drops_go_on(move: Move, step: Int) {
   claim move.dropped_by(step) <= move.carried() <= 8
 
   drops_are_left(move, step - 1)
-  drops_are_left(move, step)
   one_drop(move.drop_mask(), move.dropped_by(step - 1))
 }
 
@@ -165,7 +162,6 @@ pub fn Move.drops(self) -> List<Int> {
   while rest != 0 {
     invariant rest < 256 and counts.size <= @distance() and rest == @mask_after(counts.size)
     invariant counts.sum() == @dropped_by(counts.size)
-    invariant every at, count in counts { count == @drop_at(at + 1) and count >= 1 }
 
     proof drops_are_left(self, counts.size)
     proof drops_go_on(self, counts.size + 1)

@@ -65,7 +65,6 @@ inline fn Game.extensions(self, gaps: road.Gaps) -> Extensions {
       found.singles |= board.around(from, lift)
     } else {
       for at, direction in Direction.all {
-        invariant found.includes(before)
         invariant every done in 0..at {
           found.has_line(gaps, @longest_line(from, Direction.all[done]))
         }

@@ -110,6 +110,12 @@ inline fn Game.can_spread(self, move: Move) -> Bool {
 
   proof board.lines_are_measured(@rules.board, move.square(), move.direction(), move.distance())
   proof tower.room_for(Tower.empty(), move.carried(), @rules.height_limit)
+
+  // This keeps the proof quick.
+  prove if @is_sound() and @tower(move.square()).has_at_least(move.carried()) {
+    @room.is_within_carry(move.carried()) == (move.carried() <= @rules.carry_limit)
+  }
+
   source = @tower(move.square())
   (source.word ^ u64(Int(@turn))) & 1 == 0
     and source.has_at_least(move.carried())
@@ -212,13 +218,9 @@ inline fn Game.pick_up(edit self, move: Move, plan: ProofOnly<Spread>) {
 
   var ray = board.advance(move.ray()), rest = drops.without_first(move.drop_mask())
   spec var steps = 1
-  proof if is_fit {
-    first_step(plan)
-    drops_go_on(move, 1)
-  }
+  proof if is_fit { first_step(plan) }
 
   while rest != 0 {
-    invariant rest < 256
     invariant if is_fit {
       1 <= steps <= move.distance() and rest == move.mask_after(steps)
     }
@@ -310,10 +312,7 @@ inline fn Game.spread(edit self, move: Move, source: Tower, target: Tower) -> Sp
   if move.distance() == 1 and @room.fits(target, move.carried()) {
     proof if is_fit { next_step(plan, 1, @rules, @room) }
     @cover(move.target(), target, target.with_pieces(source.word, move.carried()))
-    proof if is_fit {
-      prove spills_after(plan, 0) == 0 and spills_after(plan, 1) == 0
-      no_spills(plan, 1)
-    }
+    proof if is_fit { no_spills(plan, 1) }
 
     return 0
   }
@@ -333,8 +332,6 @@ inline fn Game.spread(edit self, move: Move, source: Tower, target: Tower) -> Sp
         and owners == owners_after(plan, step - 1)
         and rest == move.mask_after(step - 1)
     }
-
-    invariant rest < 256
 
     proof if is_fit { next_step(plan, step, @rules, @room) }
     count = rest.trailing_zeros() + 1

@@ -104,9 +104,7 @@ inline fn Sides.steps_from_every_column(self, squares: Squares) -> Bool {
 inline fn Ends.are_joined_by(self, squares: Squares) -> Bool {
   claim result == any chain: Chain { chain.joins(@near, @far, squares) }
 
-  reached = connected(@near, squares)
-  proof shared_square(reached, @far)
-  reached & @far != 0
+  connected(@near, squares) & @far != 0
 }
 
 // The squares that would extend a player's chains from the bottom, the top, the left and the right.
@@ -139,12 +137,7 @@ pub inline fn Sides.gaps_through(self, squares: [Squares; 4], tops: Squares) -> 
     if changed == 0 { break }
   }
 
-  spec floods = reached
   for k in 0..4 { reached[k] &= @squares & ~tops }
-  prove every k in 0..4 { is_gap(edges[k], squares[k], @squares & ~tops, reached[k]) } by {
-    flood_has_gap(edges[k], squares[k], @squares & ~tops, floods[k])
-  }
-
   Gaps { by_side: reached }
 }
 
@@ -180,6 +173,7 @@ inline fn connected(side: Squares, squares: Squares) -> Squares {
   var reached = squares & side
   proof flood_starts(side, squares)
   loop {
+    // It has only squares that a chain leads to, and it stops once it has all of those.
     invariant is_flood(side, squares, reached)
     decreases u64.max_value() - reached
 

@@ -124,9 +124,3 @@ proof fn tower_sizes(reaches: Reaches, from: Square, lift: Lift) {
   claim tower_codes(reaches, from, lift, 3).size == up + right + down
   claim tower_codes(reaches, from, lift, 4).size == up + right + down + left
 }
-
-proof fn code_by_parts(from: Square, direction: Int, mask: DropMask) {
-  require 0 <= direction < 4
-  claim ((u16(4 * from) << 8) | u16(mask)) | u16(direction << 8)
-    == code_of(4 * from + direction, mask) by bits
-}

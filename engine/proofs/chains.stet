@@ -81,7 +81,6 @@ proof fn flood_grows(side: Squares, squares: Squares, reached: Squares) {
   spec grown = with_neighbors(reached) & squares
   claim is_flood(side, squares, grown) and grown >= reached
 
-  prove reached & ~grown == 0 by bits
   prove every square in 0..64 {
     if has(grown, square) { is_linked(side, squares, square) }
   } by {
@@ -113,16 +112,6 @@ proof fn chain_stays_in(chain: Chain, side: Squares, squares: Squares, reached: 
   if chain.squares.size > 1 { chain_stays_in(chain.without_last(), side, squares, reached) }
 }
 
-proof fn shared_square(a: Squares, b: Squares) {
-  claim if a & b != 0 {
-    has(a, (a & b).trailing_zeros()) and has(b, (a & b).trailing_zeros())
-  } by bits
-
-  claim every square in 0..64 {
-    if has(a, square) and has(b, square) { a & b != 0 }
-  } by bits
-}
-
 // Whether each of the first `count` rows has a square directly below another.
 spec fn has_rises(squares: Squares, count: Int) -> Bool {
   every row in 0..7 {
@@ -148,11 +137,9 @@ proof fn chain_crosses(chain: Chain, squares: Squares) {
   claim if chain.first() % 8 == 0 { has_steps(squares, chain.last() % 8) }
   decreases chain.squares.size
 
-  chain_ends(chain, squares)
   if chain.squares.size > 1 {
     rest = chain.without_last()
     chain_crosses(rest, squares)
-    chain_ends(rest, squares)
     neighbors_cross(squares, u8(rest.last()), u8(chain.last()))
   }
 }
@@ -224,7 +211,6 @@ proof fn roads_join_ends(board: Board, chain: Chain, squares: Squares) {
   require chain.is_in(squares)
   claim are_ends_right(board, chain, squares)
 
-  chain_ends(chain, squares)
   ends_are_edges(board, chain.first(), chain.last())
   chain_crosses(chain, squares)
   quick_tests(board, squares)

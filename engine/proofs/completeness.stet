@@ -32,20 +32,6 @@ proof fn ranked_lists_join(
 
 spec fn ray_rank(ray: Int) -> Int { 64 + 4096 * ray }
 
-proof fn code_has_parts(ray: u8, mask: DropMask) {
-  spec found = move.of_code(code_of(ray, mask))
-  claim found.ray() == ray and found.drop_mask() == mask by bits
-  claim if mask != 0 {
-    rank_of(code_of(ray, mask)) == ray_rank(ray) + drops.rank_of(mask)
-  }
-
-  claim 0 <= drops.rank_of(mask) < 4096 by bits
-}
-
-proof fn parts_make_code(found: Move) {
-  claim code_of(found.ray(), found.drop_mask()) == found.code by bits
-}
-
 proof fn placements_are_ranked(squares: Squares) {
   claim are_ranked(placement_codes(squares), squares.trailing_zeros(), 64)
   decreases squares
@@ -56,14 +42,6 @@ proof fn placements_are_ranked(squares: Squares) {
     next_bit_is_higher(squares)
     placements_are_ranked(rest)
     prove rank_of(Move.place(first).code) == first
-    ranked_lists_join(
-      [Move.place(first).code],
-      placement_codes(rest),
-      first,
-      first + 1,
-      rest.trailing_zeros(),
-      64,
-    )
   }
 }
 
@@ -90,7 +68,6 @@ proof fn ray_is_ranked(ray: u8, lift: Lift, reach: drops.Distance) {
       and ray_rank(ray) <= rank_of(code) < ray_rank(ray + 1)
   } by {
     drops.table_has_no_others(lift, reach, index)
-    code_has_parts(ray, drops.nth_mask(lift, index))
   }
 
   prove every later in 0..codes.size {
@@ -113,14 +90,6 @@ proof fn tower_is_ranked(reaches: Reaches, from: Square, lift: Lift, count: Int)
     ray = 4 * from + count - 1
     tower_is_ranked(reaches, from, lift, count - 1)
     ray_is_ranked(u8(ray), lift, reaches[ray])
-    ranked_lists_join(
-      tower_codes(reaches, from, lift, count - 1),
-      ray_codes(ray, lift, reaches[ray]),
-      ray_rank(4 * from),
-      ray_rank(ray),
-      ray_rank(ray),
-      ray_rank(ray + 1),
-    )
   }
 }
 
@@ -144,14 +113,6 @@ proof fn spreads_are_ranked(
     next_bit_is_higher(sources)
     tower_is_ranked(reaches, from, lift, 4)
     spreads_are_ranked(towers, reaches, limit, rest)
-    ranked_lists_join(
-      tower_codes(reaches, from, lift, 4),
-      spread_codes(towers, reaches, limit, rest),
-      ray_rank(4 * from),
-      ray_rank(4 * from + 4),
-      ray_rank(4 * rest.trailing_zeros()),
-      ray_rank(256),
-    )
   }
 }
 
@@ -182,10 +143,7 @@ proof fn placements_have(squares: Squares, found: Move) {
     == (found == Move.place(found.square()) and board.has(squares, found.square()))
   decreases squares
 
-  if squares != 0 {
-    clearing_a_bit(squares)
-    placements_have(masks.clear_first_set_bit(squares), found)
-  }
+  if squares != 0 { placements_have(masks.clear_first_set_bit(squares), found) }
 }
 
 proof fn ray_has(ray: u8, lift: Lift, reach: drops.Distance, found: Move) {
@@ -193,15 +151,10 @@ proof fn ray_has(ray: u8, lift: Lift, reach: drops.Distance, found: Move) {
   spec is_on_ray = found.ray() == ray and drops.is_within(found.drop_mask(), lift, reach)
   claim codes.has(found.code) == is_on_ray
 
-  parts_make_code(found)
   if codes.find(found.code) is some(index) {
     drops.table_has_no_others(lift, reach, index)
-    code_has_parts(ray, drops.nth_mask(lift, index))
   } else if is_on_ray {
     drops.table_has_them_all(lift, reach, found.drop_mask())
-    prove every index in 0..codes.size { drops.nth_mask(lift, index) != found.drop_mask() } by {
-      prove codes[index] == code_of(ray, drops.nth_mask(lift, index))
-    }
   }
 }
 
@@ -235,7 +188,6 @@ proof fn spreads_have(
 
   if sources != 0 {
     from = sources.trailing_zeros()
-    clearing_a_bit(sources)
     tower_has(reaches, from, lift_of(towers[from], limit), 4, found)
     spreads_have(towers, reaches, limit, masks.clear_first_set_bit(sources), found)
   }
@@ -280,18 +232,11 @@ proof fn source_is_batchable(game: Game, from: Square) {
   board.neighbors_are_known(game.rules.board, from)
   tower_sizes(reaches, from, lift)
   drops.table_counts(lift, reaches[4 * from], reaches[4 * from + 2])
-  drops.table_counts(lift, reaches[4 * from + 1], reaches[4 * from + 3])
-  drops.table_counts(lift, reaches[4 * from + 2], 0)
-  drops.table_counts(lift, reaches[4 * from + 3], 0)
 }
 
 proof fn starts_have_moves(game: Game) {
   require game.is_sound()
   claim game.move_codes().is_empty() == (game.starts().0 | game.starts().1 == 0)
 
-  sources = game.starts().1
   sources_are_batchable(game)
-  if sources != 0 {
-    first_is_batchable(game.towers, game.rules.board.reaches, game.rules.carry_limit, sources)
-  }
 }

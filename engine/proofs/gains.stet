@@ -68,11 +68,7 @@ proof fn square_on_spread(game: Game, move: Move, square: Square) {
   board.lines_are_measured(game.rules.board, move.square(), move.direction(), move.distance())
   prove move.distance() <= move.carried() by bits
   if 0 < step <= move.distance() {
-    spread.step_is_on_line(plan_of(game, move), step)
     drops_are_left(move, step)
-    drops_go_on(move, step)
-    board.lines_are_measured(game.rules.board, move.square(), move.direction(), step)
-    board.line_is_on_board(game.rules.board, move.square(), move.direction(), step)
     prove board.has_step(game.rules.board.squares, move.square(), move.direction(), step)
   }
 }
@@ -123,7 +119,6 @@ proof fn tops_are_foreseen(start: Game, move: Move, game: Game) {
   }
 
   part_by_squares(tops, start.tops_if(move))
-  part_by_squares(start.tops_if(move), tops)
 }
 
 proof fn tops_are_on_board(game: Game, move: Move) {
@@ -153,7 +148,6 @@ proof fn gains_are_in_line(game: Game, move: Move, length: drops.Distance) {
   claim is_part(game.gains(move), line)
 
   prove every square in 0..64 { not game.is_gained(move, square) or board.has(line, square) } by {
-    square_on_spread(game, move, square)
     board.line_has_steps(move.square(), move.direction(), length, move.steps_to(square))
   }
 
@@ -172,8 +166,6 @@ proof fn gains_are_around(game: Game, move: Move, length: Lift) {
     square_on_spread(game, move, square)
     board.around_has_steps(move.square(), move.direction(), length, move.steps_to(square))
   }
-
-  part_by_squares(game.gains(move), around)
 }
 
 // A tower that has just one of the mover's pieces gives up its own square, and gains only its last.
@@ -228,12 +220,5 @@ proof fn next_landing(game: Game, move: Move, step: Int, owned: u64) {
   drops_go_on(move, step)
   drops_are_left(move, step)
   ray_advances(move, step - 1)
-  ray_advances(move, step)
   rotated_owners(owned, depth, count)
-  lowest_after_rotation(source.word, depth)
-}
-
-proof fn lowest_after_rotation(word: u64, depth: Lift) {
-  claim word.rotate_right(depth) & 1 == (word >> depth) & 1 by bits
-  claim (~word).rotate_right(depth) & 1 == 1 - ((word >> depth) & 1) by bits
 }

@@ -26,11 +26,6 @@ proof fn flood_settles(edge: Squares, through: Squares, flood: Squares) {
   prove if (grown ^ flood) & through == 0 { grown & through == flood & through }
 }
 
-proof fn flood_has_gap(edge: Squares, through: Squares, open: Squares, flood: Squares) {
-  require is_closed(edge, through, flood)
-  claim is_gap(edge, through, open, flood & open)
-}
-
 spec fn Chain.reversed(self) -> Chain { Chain { squares: @squares.reversed() } }
 
 proof fn chain_reverses(chain: Chain, squares: Squares) {
@@ -65,12 +60,7 @@ proof fn flood_follows(
   claim has(flood, chain.squares[at])
   decreases at
 
-  if at > 0 {
-    flood_follows(chain, squares, edge, through, flood, at - 1)
-    prove are_neighbors(chain.squares[at - 1], chain.squares[at])
-      and has(squares, chain.squares[at])
-    prove has(with_neighbors(flood & through), chain.squares[at])
-  }
+  if at > 0 { flood_follows(chain, squares, edge, through, flood, at - 1) }
 }
 
 proof fn exit_is_a_gap(
@@ -132,21 +122,13 @@ proof fn road_leaves(board: Board, chain: Chain, axis: Int, squares: Squares, kn
   claim chain.reversed().exit_from(known) < chain.squares.size
 
   if chain.exit_from(known) == chain.squares.size {
-    prove chain.is_in(squares & known)
     road_has_an_axis(board, chain, squares & known)
   }
-
-  prove chain.reversed().squares[chain.squares.size - 1 - chain.exit_from(known)]
-    == chain.squares[chain.exit_from(known)]
 }
 
 pub proof fn roads_stay(board: Board, part: Squares, whole: Squares) {
   require is_part(part, whole)
   claim if has_road(board, part) { has_road(board, whole) }
-
-  prove every chain: Chain {
-    if chain.is_in(part) { chain.is_in(whole) }
-  }
 }
 
 // Going from one side, the first square of a road that isn't among `known`.
@@ -197,7 +179,6 @@ proof fn chain_closes_gaps(
   require is_part(squares, board.squares & (tops | added)), chain.is_road(board, axis, squares)
   claim gaps.are_touched_along(axis, added)
 
-  roads_stay(board, squares & tops, tops)
   road_leaves(board, chain, axis, squares, tops)
   chain_reverses(chain, squares)
   first_outside_is_a_gap(board, chain, 2 * axis, squares, tops, gaps, [tops; 4], tops)
@@ -212,13 +193,10 @@ proof fn chain_closes_gaps(
     tops,
   )
   touching(added, gaps.by_side[2 * axis], chain.first_outside(tops))
-  touching(added, gaps.by_side[2 * axis + 1], chain.reversed().first_outside(tops))
 }
 
 proof fn touching(a: Squares, b: Squares, square: Int) {
   claim if has(a, square) and has(b, square) { a & b != 0 }
-
-  shared_square(a, b)
 }
 
 // Where there was no road, one that some added squares make passes `could_be_closed_by`.
@@ -315,9 +293,8 @@ proof fn side_is_met(
   bridge = chain.first_outside(known)
   parts_join(tops, second, prospects.extended[side])
   first_outside_is_a_gap(board, chain, side, squares, known, further, prospects.extended, tops)
-  prove not has(tops, bridge) and not has(second, bridge) by { cases has(second, end) }
+  prove not has(tops, bridge) and not has(second, bridge)
   prove has(first, bridge)
-  touching(first, further.by_side[side], bridge)
 }
 
 // A road whose first and last new squares are the same one doesn't need what's between them.
@@ -337,14 +314,11 @@ proof fn road_is_cut_short(
 
   from = chain.exit_from(tops)
   to = chain.squares.size - 1 - chain.reversed().exit_from(tops)
-  prove every at in to + 1..chain.squares.size { has(tops, chain.squares[at]) } by {
-    prove chain.reversed().squares[chain.squares.size - 1 - at] == chain.squares[at]
-  }
+  prove every at in to + 1..chain.squares.size { has(tops, chain.squares[at]) }
 
   short = Chain { squares: chain.squares[..from] + chain.squares[to..] }
   prove chain.squares[from] == chain.squares[to]
   prove short.is_in(squares & (tops | second))
-  prove short.first() == chain.first() and short.last() == chain.last()
   road_has_an_axis(board, short, squares & (tops | second))
 }
 

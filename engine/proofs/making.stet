@@ -59,13 +59,8 @@ proof fn spills_fit(plan: Spread, steps: Int) {
   if steps > 0 {
     spills_fit(plan, steps - 1)
     spread.step_fits(plan, steps)
-    short_word(plan.spilled(steps))
     one_more_spill(spills_after(plan, steps - 1), spill_word(plan, steps), steps - 1)
   }
-}
-
-proof fn short_word(stack: Tower) {
-  claim if stack.height() <= drops.max_carry { stack.word < 1 << spill_bits } by bits
 }
 
 proof fn one_more_spill(spills: Spills, word: u64, count: drops.Distance) {
@@ -101,9 +96,6 @@ proof fn first_step(plan: Spread) {
     move.drop_at(1) == move.carried() and owners_after(plan, 1) == plan.source().word
   }
 
-  tower.cutting(plan.source(), move.carried())
-  ray_advances(move, 0)
-  ray_advances(move, 1)
   drops_are_left(move, 0)
   drops_are_left(move, 1)
 }
@@ -125,7 +117,6 @@ proof fn dropped_owners(plan: Spread, step: Int) {
   spread.step_fits(plan, step)
   waiting = plan.move.carried() - plan.move.dropped_by(step)
   tower.cutting(plan.source(), waiting)
-  tower.cutting(plan.released(step), count)
   rotated_owners(plan.source().word, waiting, count)
 }
 
@@ -158,7 +149,6 @@ proof fn next_step(plan: Spread, step: Int, rules: Rules, room: Room) {
 
   drops_go_on(move, step)
   drops_are_left(move, step)
-  ray_advances(move, step)
   spread.base_is_untouched(plan, step)
   spread.step_fits(plan, step)
   spills_fit(plan, step)
@@ -179,7 +169,6 @@ pub proof fn spread_is_possible(game: Game, move: Move) {
 
   if game.is_sound() and game.is_legal(move) and not move.is_placement() {
     board.lines_are_measured(game.rules.board, move.square(), move.direction(), move.distance())
-    prove move.distance() >= 1 by bits
     board.line_is_on_board(game.rules.board, move.square(), move.direction(), move.distance())
     first_step(plan_of(game, move))
   }
@@ -201,14 +190,10 @@ proof fn steps_keep_limits(game: Game, move: Move, steps: Int) {
 
   plan = plan_of(game, move)
   spread_is_possible(game, move)
-  if steps == 0 {
-    tower.cutting(plan.source(), move.carried())
-  } else {
+  if steps == 0 {} else {
     steps_keep_limits(game, move, steps - 1)
     spread.step_fits(plan, steps)
     spread.step_is_on_line(plan, steps)
-    board.lines_are_measured(game.rules.board, move.square(), move.direction(), move.distance())
-    board.lines_are_measured(game.rules.board, move.square(), move.direction(), steps)
     board.line_is_on_board(game.rules.board, move.square(), move.direction(), steps)
   }
 }

@@ -9,8 +9,6 @@ pub proof fn step_is_on_line(spread: Spread, step: Int) {
   claim every square in 0..64 {
     (move.steps_to(square) == step) == (square == move.square_at(step))
   }
-
-  cases move.direction()
 }
 
 // The sizes of a step's towers, and how they fit together.
@@ -39,10 +37,7 @@ pub proof fn step_fits(spread: Spread, step: Int) {
   tower.cutting_twice(spread.source(), waiting, count)
   tower.cutting(spread.released(step), count)
   tower.cutting(base, min(base.height(), limit - count))
-  if base.height() <= limit - count {
-    tower.cutting_too_many(base, limit - count)
-    tower.cutting_too_many(base, base.height())
-  }
+  if base.height() <= limit - count { tower.cutting_too_many(base, limit - count) }
 
   tower.joining(spread.kept(step), spread.dropped(step))
 }

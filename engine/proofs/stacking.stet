@@ -36,17 +36,12 @@ pub proof fn cutting(whole: Tower, count: Height) {
 pub proof fn cutting_too_many(whole: Tower, count: Int) {
   require count >= whole.height()
   claim whole.below(count) == Tower.empty() and whole.upper(count) == whole
-
-  if count == whole.height() { cutting(whole, count) }
 }
 
 pub proof fn cutting_twice(whole: Tower, first: Height, second: Height) {
   require first + second <= whole.height()
   claim whole.below(first).below(second) == whole.below(first + second)
 
-  cutting(whole, first)
-  cutting(whole.below(first), second)
-  cutting(whole, first + second)
   prove (whole.word >> first) >> second == whole.word >> (first + second) by bits
 }
 
@@ -58,10 +53,8 @@ pub proof fn joining(lower: Tower, top: Tower) {
 
   room_for(lower, top.height(), max_height)
   shifted_word(lower.word, top.word, top.height())
-  cutting(top, top.height())
   cutting_too_many(top, top.height())
   height_after_shift(lower.under(top), lower, top.height())
-  cutting(lower.under(top), top.height())
 }
 
 // What `with_pieces` builds.
@@ -73,7 +66,6 @@ pub proof fn joined_word(lower: Tower, owners: u64, count: Height) {
   prove of_owners(owners, count).height() == count by bits
 
   room_for(lower, count, max_height)
-  shifted_word(lower.word, owners, count)
   prove of_owners(owners, count).word & ((u64(1) << count) - 1)
     == owners & ((u64(1) << count) - 1) by bits
 }
@@ -133,7 +125,6 @@ pub proof fn joining_keeps_order(lower: Tower, top: Tower) {
   claim lower.under(top).pieces() == lower.pieces() + top.pieces()
 
   joining(lower, top)
-  cutting_keeps_order(lower.under(top), top.height())
 }
 
 pub proof fn count_is_of_pieces(stack: Tower, player: Player) {
@@ -168,6 +159,4 @@ pub proof fn top_is_below(whole: Tower, count: Height) {
   require count <= whole.height()
   claim whole.below(count).top() == whole.piece(count)
   claim count == 0 or whole.upper(count).top() == whole.top()
-
-  cutting(whole, count)
 }

@@ -265,7 +265,6 @@ proof fn spread_is_allowed_for(game: Game, outlook: Outlook, again: Game, move: 
   if game.tower(from).count(game.turn) == 1 {
     lone_piece_gains(again, move)
     gains_are_around(again, move, game.lift(from))
-    one_square(move.square_at(move.distance()))
   } else {
     gains_are_in_line(
       again,
@@ -281,8 +280,6 @@ proof fn spread_is_allowed_for(game: Game, outlook: Outlook, again: Game, move: 
   }
 }
 
-proof fn one_square(square: Square) { claim board.only(square).count_ones() == 1 by bits }
-
 proof fn part_of_line(found: Extensions, gaps: road.Gaps, line: Squares, part: Squares) {
   require found.has_line(gaps, line), is_part(part, line)
   claim found.has_line(gaps, part)
@@ -293,7 +290,6 @@ proof fn placement_gains(game: Game, move: Move) {
   claim game.gains(move) == board.only(move.square())
   claim game.tops_if(move) == game.tops(game.turn) | board.only(move.square())
 
-  part_by_squares(game.gains(move), board.only(move.square()))
   part_by_squares(board.only(move.square()), game.gains(move))
   part_by_squares(game.tops_if(move), game.tops(game.turn) | board.only(move.square()))
   part_by_squares(game.tops(game.turn) | board.only(move.square()), game.tops_if(move))
@@ -337,8 +333,6 @@ proof fn placement_finishes(threat: Threat, outlook: Outlook) {
   alone = threat.road() & (tops | board.only(square))
   threat_is_of_gains(threat)
   placement_gains(threat.again(), threat.second)
-  placement_gains(game, threat.second)
-  one_square(square)
   emptied_square(game, threat.first, threat.middle, square)
   bitboards_are_true(game, square, game.turn)
   if square == threat.first.square() {
@@ -379,7 +373,6 @@ proof fn emptied_square(start: Game, move: Move, game: Game, square: Square) {
   tower_is_foreseen(start, move, game, square)
   if not move.is_placement() {
     spread_is_possible(start, move)
-    square_on_spread(start, move, square)
     if 0 < move.steps_to(square) <= move.distance() {
       spread.step_fits(plan_of(start, move), move.steps_to(square))
     }
@@ -476,7 +469,6 @@ proof fn lone_piece_finishes(threat: Threat, outlook: Outlook) {
   threat_is_of_gains(threat)
   lone_piece_gains(again, threat.second)
   threat_closes_gaps(threat, outlook, board.only(last), threat.road())
-  road.one_square_closes(outlook.gaps, last)
 }
 
 proof fn placement_is_seen(threat: Threat, outlook: Outlook) {
@@ -503,7 +495,6 @@ proof fn placement_is_seen(threat: Threat, outlook: Outlook) {
     square_on_spread(threat.again(), second, second.square_at(1))
     step_is_to_neighbor(outlook.gaps.closing_squares(), square, second.direction())
   } else {
-    tower_is_foreseen(game, threat.first, threat.middle, second.square())
     old_tower_finishes(threat, outlook)
   }
 }
@@ -514,8 +505,6 @@ proof fn step_is_to_neighbor(squares: Squares, from: Square, direction: Directio
     and if board.has(squares, from + direction.step) {
       board.has(road.with_neighbors(squares), from)
     }
-
-  cases direction
 }
 
 // A spread of one step gains just its target.
@@ -532,7 +521,6 @@ proof fn short_spread_gains(game: Game, move: Move, middle: Game) {
       + game.tower(move.square()).upper(move.carried()).count(game.turn)
 
   plan = plan_of(game, move)
-  spread_is_possible(game, move)
   first_step(plan)
   drops_are_left(move, 1)
   spread.step_is_on_line(plan, 1)
@@ -560,7 +548,6 @@ proof fn short_spread_is_seen(threat: Threat, outlook: Outlook) {
 
   to = move.target()
   from = threat.second.square()
-  threat_is_of_gains(threat)
   short_spread_gains(game, move, threat.middle)
   tower.cutting(game.tower(move.square()), move.carried())
   road.one_square_closes(outlook.early, to)
@@ -594,7 +581,6 @@ proof fn long_spread_is_seen(threat: Threat, outlook: Outlook) {
   (gained, onward) = game.reach_after_spread(move)
   threat_is_of_gains(threat)
   spread_is_possible(game, move)
-  tower.cutting(game.tower(move.square()), move.carried())
   prove every square in 0..64 {
     not game.is_gained(move, square) or board.has(gained, square)
   } by {
@@ -603,9 +589,6 @@ proof fn long_spread_is_seen(threat: Threat, outlook: Outlook) {
   }
 
   part_by_squares(game.gains(move), gained)
-  closing_grows(outlook.early, game.gains(move), gained)
-  closing_grows(outlook.late, game.gains(move), gained)
-  square_on_spread(game, move, from)
   if threat.second.is_placement() {
     placement_finishes(threat, outlook)
   } else if from == move.square() {
@@ -620,8 +603,4 @@ proof fn long_spread_is_seen(threat: Threat, outlook: Outlook) {
     tower_is_foreseen(game, move, threat.middle, from)
     old_tower_finishes(threat, outlook)
   }
-
-  prove outlook.awaits_a_piece
-    or outlook.is_closed_by(gained)
-    or outlook.gaps.could_be_closed_by(gained | next | onward)
 }

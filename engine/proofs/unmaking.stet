@@ -37,10 +37,7 @@ proof fn undoing_starts(plan: Spread) {
     .with_item_at(move.target(), plan.towers[move.target()])
   claim is_undone(towers, plan, 1, move.distance())
 
-  first_step(plan)
   spread.square_by_square(plan, move.distance())
-  spread.step_is_on_line(plan, 0)
-  spread.step_is_on_line(plan, 1)
 }
 
 proof fn picking_up(plan: Spread, towers: [Tower], step: Int) {
@@ -59,8 +56,6 @@ proof fn picking_up(plan: Spread, towers: [Tower], step: Int) {
   claim is_undone(towers.with_item_at(square, plan.kept(step)), plan, step, move.distance())
 
   drops_go_on(move, step)
-  ray_advances(move, step - 1)
-  ray_advances(move, step)
   spread.step_is_on_line(plan, step)
   spread.step_fits(plan, step)
   tower.cutting(plan.landed(step), count)
@@ -107,9 +102,6 @@ proof fn undoing_ends(plan: Spread, towers: [Tower], cut: Int) {
   no_spills(plan, cut)
   prove every square in 0..64 { towers[square] == plan.towers[square] } by {
     step = plan.move.steps_to(square)
-    if 2 <= step <= cut {
-      spread.step_is_on_line(plan, step)
-      spread.step_fits(plan, step)
-    }
+    if 2 <= step <= cut { spread.step_fits(plan, step) }
   }
 }
