@@ -239,6 +239,8 @@ pub inline fn has(squares: Squares, square: Square) -> Bool { (squares >> square
 
 // Returns the next `length` squares in a direction, which have to be within the board's reach.
 pub inline fn line(from: Square, direction: Direction, length: Int) -> Squares {
+  require 0 <= length < max_side
+
   lines_from_a1[Int(direction)][length].rotate_left(from)
 }
 
@@ -272,7 +274,11 @@ fn wrapped_lines() -> [[Squares; max_side]; 4] {
 }
 
 // Returns the squares up to `length` away in any direction, as if the board were full size.
-pub inline fn around(from: Square, length: Int) -> Squares { crosses[length][from] }
+pub inline fn around(from: Square, length: Int) -> Squares {
+  require 0 <= length <= max_side
+
+  crosses[length][from]
+}
 
 pub proof fn around_has_steps(from: Square, direction: Direction, length: Int, step: Int) {
   require 1 <= step <= length <= max_side, has_step(u64.max_value(), from, direction, step)

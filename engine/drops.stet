@@ -43,7 +43,11 @@ fn mask_rows() -> [MaskRow; max_carry + 1] {
 pub inline fn mask_count(lift: Lift, reach: Distance) -> MaskCount { rows[lift].counts[reach] }
 
 // Returns one of those ways, for an index below `mask_count`.
-pub inline fn nth_mask(lift: Lift, index: Int) -> DropMask { rows[lift].masks[index] }
+pub inline fn nth_mask(lift: Lift, index: Int) -> DropMask {
+  require 0 <= index < 256
+
+  rows[lift].masks[index]
+}
 
 // Shorter spreads are listed first, and then smaller masks.
 pub spec fn rank_of(mask: DropMask) -> Int { 256 * mask.count_ones() + Int(mask) }

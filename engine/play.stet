@@ -58,7 +58,7 @@ pub spec fn Undo.led_to(self, game: Game) -> Bool {
     and @spills == spills_after(plan_of(@start, @move), @move.distance())
 }
 
-// The rules' own test of a move, which reads no bitboard or table.
+// The rules' own test of a move, with none of the code's shortcuts.
 pub spec fn Game.is_legal(self, move: Move) -> Bool {
   stack = @tower(move.square())
   if not @is_open() or not @rules.board.has(move.square()) { return false }
@@ -249,7 +249,14 @@ pub inline fn Game.is_latest(self, undo: Undo) -> Bool {
   @history == mix(undo.history, undo.move.code)
 }
 
+// Like `make`, for a search that knows that its moves are legal.
 inline fn Game.make_legal(edit self, move: Move) -> Undo {
+  claim if (old self).is_sound() and (old self).is_legal(move) {
+    @is_sound() and result.led_to(self) and result.move == move and result.start == old self
+  }
+
+  spec start = self
+  proof spread_is_possible(start, move)
   var undo = @undo_for(move)
   if move.is_placement() {
     @place(move.square())
@@ -258,6 +265,7 @@ inline fn Game.make_legal(edit self, move: Move) -> Undo {
   }
 
   @pass_turn(undo)
+  proof move_keeps_game_sound(start, move, self)
   undo
 }
 

@@ -157,6 +157,8 @@ pub inline fn Gaps.could_be_closed_by(self, added: Squares) -> Bool {
 }
 
 pub inline fn Gaps.are_touched_along(self, axis: Int, squares: Squares) -> Bool {
+  require 0 <= axis < 2
+
   (squares & @by_side[2 * axis] != 0) & (squares & @by_side[2 * axis + 1] != 0)
 }
 

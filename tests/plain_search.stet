@@ -54,6 +54,7 @@ fn PlainSearch.is_good(edit self, move: Move, plies: u8) -> Bool {
   is_good = match @game.winner() {
     some(winner) => winner == mover
     none if plies == 1 => mover != @attacker
+    // allow(may-not-terminate): each call has one ply fewer, so there are at most 255.
     none => @good_move(plies - 1) is none
   }
 
