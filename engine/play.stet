@@ -110,13 +110,18 @@ inline fn Game.can_spread(self, move: Move) -> Bool {
 
   proof board.lines_are_measured(@rules.board, move.square(), move.direction(), move.distance())
   proof tower.room_for(Tower.empty(), move.carried(), @rules.height_limit)
+  source = @tower(move.square())
 
-  // This keeps the proof quick.
-  prove if @is_sound() and @tower(move.square()).has_at_least(move.carried()) {
+  // These keep the proof quick.
+  prove if @is_sound() and source.height() > 0 { @rules.board.has(move.square()) }
+  prove if source.height() > 0 {
+    (source.top() == @turn) == ((source.word ^ u64(Int(@turn))) & 1 == 0)
+  }
+
+  prove if @is_sound() and source.has_at_least(move.carried()) {
     @room.is_within_carry(move.carried()) == (move.carried() <= @rules.carry_limit)
   }
 
-  source = @tower(move.square())
   (source.word ^ u64(Int(@turn))) & 1 == 0
     and source.has_at_least(move.carried())
     and move.distance() <= @rules.board.reach_of(move.ray())
