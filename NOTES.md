@@ -16,11 +16,12 @@ SPEC.md describes a family of games, and leaves these rules open. Each has the a
 5. No tower is over the height limit, and the bitboards show who really tops each tower.
 6. A forced win holds against every defense, and none within the depth asked for is missed.
 7. Listing, making and undoing moves, and searching for a win, never allocate.
+8. A game is over just when a goal has been reached or the player to move has no move.
 
 ## Other rules
 - A spread can uncover the opponent's road or push out the mover's own pieces, and so lose. If one move reaches the goal for both players, the mover wins. In a position that's set up that way, the player who isn't to move wins.
 - A road's squares touch along an edge, and its sides are those of the board's rectangle, even if a side is all holes. On a board that's one square across, a road has to run its length.
-- A goal of captures is never reached if overflow is returned.
+- No move reaches a goal of captures if overflow is returned, though a position can be set up with it reached.
 - Spreads are different moves if they differ in their start, direction or drops, even where overflow leaves the same position.
 - The order of the moves is fixed, so a seeded game always plays out alike. Placements come first, by square. Spreads follow by square, then up, right, down and left, then by distance, and then by drop mask.
 - Of several quickest wins, `forced_win` gives the one whose move is listed first.

@@ -92,20 +92,30 @@ A search's time grows exponentially with its depth, and it has no time limit of 
 
 ## What's proved
 
-- Cutting a tower in two, or putting some pieces of one on another, loses no piece and keeps their order. A tower that overflows keeps its top pieces in order. That a spread cuts in the right places, and where the overflow goes, is only tested.
-- `make` refuses just the moves that `refusal` objects to, and a refused move changes nothing. That `refusal` follows the game's rules is only tested.
+These hold on every board and under all rules, for a game that starts from `Game.new` or `Game.set_up`, and is changed by `make` and by unmaking its own latest move. proved.stet states SPEC.md's four rules on the real calls, and engine/proofs/ has the lemmas.
+
+- **The totals.** Each player's pieces on the board, in hand and captured add up to the starting number. No tower is too tall or off the board, and the bitboards show who really tops each one.
+- **The order.** A spread lifts the top of its tower, and leaves those pieces along its line in the order that they had, as many on each square as `drops()` says. A tower that's then too tall loses its bottom pieces, which are captured or returned as the rules say. No other square changes. A placement changes one square and one hand.
+- **An exact undo.** Unmaking a move restores every tower and the rest of the position, however many moves are made and then unmade.
+- **The list.** `moves()` gives every legal move and no other, in its fixed order, and none twice. `get`, `first`, `count` and `move_count` agree with that list.
+- **Legal moves.** `make` and `refusal` accept just the legal moves, and a refused move changes nothing. Which reason they give is only tested.
+- **The winner.** `winner()` is right, and a game has no moves once a goal is reached. A road is found just where a chain of a player's tops joins opposite sides, so no quick test or remembered answer can hide one.
+- **One of the search's shortcuts.** Where no move makes a road at once, the test for whether a move might threaten one passes every move after which its player could make one. How the search uses that test is only tested.
 - `moves`, `move_count`, `make`, `unmake`, `winner` and `forced_win` never allocate.
-- One step of the search for a road reaches just a square's four neighbors, and never wraps around an edge.
+
+Those are about calls that return. A loop over the moves is also proved never to panic, and so are `make` and `unmake`, except in the code that handles overflow. That every call ends isn't proved.
 
 ## What's only tested
 
-The tests compare the package with a plain model that keeps lists of pieces, on random boards, limits and positions. They check that:
+- **The search's answers.** That a forced win holds, that none is missed, and which move and line are picked:
+  - `stet test` compares it with trying every move, on random boards, limits and positions.
+  - test/audit.sh compares it to 9 plies with twelve small games that are solved outright, which have about 3,500 wins of an even length. It also compares it with a plain search, to 9 plies on 3 by 3, 7 on 5 by 5 and 5 on 8 by 8. slow/audit.sh does 20 times as much. Wins of four or more plies with an even length are rare in road games, and those get only a few tries.
+  - A move that it skips as no win in three plies leaves the defender a safe reply, and one that it skips as no answer to a threat does lose.
+- **Reading and writing.** That `Board.parse`, `Game.set_up`, `Move.spread` and `Move.parse` build the board, position or move that they were given, and that diagrams and names read back.
+- **The rules as a whole.** The proofs could share a misreading of the rules, so random games are also compared with a plain model that keeps lists of pieces.
 
-- Each player's pieces on the board, in hand and captured add up to the starting number, no tower is too tall, and the bitboards match the towers.
-- Carried pieces land in order, and the right ones overflow.
-- Unmaking a move restores the whole position.
-- Every legal move is listed exactly once, in a fixed order, and an illegal one is refused for the right reason. The drop masks are checked for every carry and distance.
-- The winner is right, and the search finds exactly the forced wins that trying every move finds. It picks the same move and line as a plain search does.
-- A move that the search skips as no threat of a road isn't one, and one that it skips as no answer to a threat does lose.
+## What's checked at run time
 
-Indexes and sums that aren't proved safe are checked at run time. So is each Undo, against a 64-bit hash of the game so far.
+Each Undo is checked against a 64-bit hash of the game so far. One from another position is refused unless the hashes happen to match, and if they did, nothing above would cover that game.
+
+Indexes and sums that aren't proved safe are checked too. None of those is in the code that your program inlines to list, count, make or unmake moves, and test/importer.sh sees to that.
