@@ -101,3 +101,11 @@ test "an Undo doesn't fit a game with another board and height limit" {
   _ = play(edit game, "a1")
   expect not game.is_latest(play(edit other, "a1"))
 }
+
+test "an Undo doesn't fit a game in which two buried pieces have changed places" {
+  rules = Rules { ..row_rules(3), pieces: 100, height_limit: 63 }
+  var game = Game.set_up(rules, ". b{"w".repeat(62)} {"w".repeat(28)}")
+  var other = Game.set_up(rules, ". {"w".repeat(63)} b{"w".repeat(27)}")
+  _ = play(edit game, "b1<")
+  expect not game.is_latest(play(edit other, "b1<"))
+}
