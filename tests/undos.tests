@@ -1,0 +1,83 @@
+// An Undo is only told from another game's by a hash, and no claim covers that. A weak hash shows
+// where two games are almost alike, so this compares each small change to a start with every other.
+import random
+import towers { Board, Game, HeightLimit, Move, Overflow, Player, Rules, Undo }
+
+// The cells of an 8 by 8 diagram are by square. The first is always empty, to place a piece on.
+data Start {
+  cells: List<Text>,
+  height_limit: HeightLimit = 63,
+  pieces: u32 = 200,
+  overflow: Overflow = :captured,
+  turn: Player = :white,
+  captured: [u32; 2] = [0, 0],
+}
+
+fn diagram_of(cells: [Text]) -> Text {
+  cells.chunks(8).map(row => row.join(" ")).reversed().join("\n")
+}
+
+fn Start.game(self) -> Game {
+  rules = Rules {
+    board: Board.parse(diagram_of(@cells.map(cell => if cell == "#" { "#" } else { "." }))),
+    pieces: @pieces,
+    carry_limit: 8,
+    height_limit: @height_limit,
+    overflow: @overflow,
+  }
+
+  Game.set_up(rules, diagram_of(@cells), @turn, @captured)
+}
+
+// It has three towers on squares that follow each other. Half of all towers fill their words.
+fn random_start(edit rng: random.Rng) -> Start {
+  var cells = List<Text>.filled(64, ".")
+  first = 1 + rng.below(61)
+  for square in first..first + 3 {
+    height = min(63, 1 + rng.below(126))
+    cells[square] = List.filled_by(height, _ => ["w", "b"][rng.below(2)]).join("")
+  }
+
+  Start { cells }
+}
+
+// The cells that differ from this one by a hole, a new piece, or the owner of one piece.
+fn cells_near(cell: Str) -> List<Text> {
+  if cell == "." { return ["#", "w", "b"] }
+  List.filled_by(cell.size, at => {
+    "{cell[..at]}{if cell[at] == 'w' { "b" } else { "w" }}{cell[at + 1..]}"
+  })
+}
+
+// Returns this start, and those that differ from it in one way.
+fn Start.with_neighbors(self) -> List<Start> {
+  var starts: List<Start> = [
+    self,
+    Start { ..self, pieces: @pieces + 1 },
+    Start { ..self, overflow: :returned },
+    Start { ..self, turn: :black },
+    Start { ..self, captured: [1, 0] },
+    Start { ..self, captured: [0, 1] },
+  ]
+
+  tallest = @cells.map(cell => cell.size).max() else panic("there are 64 cells")
+  for height_limit in tallest..63 { starts.push(Start { ..self, height_limit }) }
+  for square in 1..64 {
+    for cell in cells_near(@cells[square]) {
+      var changed = copy self
+      changed.cells[square] = cell
+      starts.push(changed)
+    }
+  }
+
+  starts
+}
+
+test "an Undo fits its own game, and none that started a little differently" (seed: u64) {
+  set_time_limit(120s)
+  var rng = random.new(seed)
+  var games = random_start(edit rng).with_neighbors().map(start => start.game())
+  var undos = List<Undo>()
+  for edit game in games { undos.push(game.make(Move.place(0))) }
+  for game in games { expect undos.count(undo => game.is_latest(undo)) == 1 }
+}
