@@ -1,9 +1,11 @@
 // Playing a win out shouldn't take much longer than finding it. Only an optimized build can show
 // that, so test/pace.sh builds and runs this.
+import random
 import towers { Board, Game, Rules }
+import /tests/audit/drawn { GoalKind }
 
 // How many times as long as `forced_win` that `winning_line` may take.
-const slowest = 4
+const slowest = 3
 
 // The best of a few runs, which a busy machine seldom spoils.
 fn time_of(work: fn()) -> Duration {
@@ -46,7 +48,29 @@ const long_win = """
   b    . .     b    .
   """
 
+// Each setting is a goal, a board's side, and a depth at which a search takes milliseconds.
+const settings = [(GoalKind.road, 4, u8(9)), (:road, 6, 7), (:last_move, 4, 11), (:captures, 5, 5)]
+
+const games_per_setting = 20
+
+// Returns positions from random games whose quickest win is just this long.
+fn games_won_in(edit rng: random.Rng, kind: GoalKind, side: Int, plies: u8) -> List<Game> {
+  var games = List<Game>()
+  while games.size < games_per_setting {
+    game = rng.choice(drawn.random_play(edit rng, side, side, kind).last_items(plies)) else continue
+    if game.forced_win(plies)?.plies == plies { games.push(game) }
+  }
+
+  games
+}
+
 fn main() -> u8 {
-  game = Game.set_up(roads, long_win, :black)
-  if keeps_pace("A road in nine plies", [game], 9) { 0 } else { 1 }
+  var rng = random.new(1)
+  var is_quick = keeps_pace("A road in nine plies", [Game.set_up(roads, long_win, :black)], 9)
+  for (kind, side, plies) in settings {
+    games = games_won_in(edit rng, kind, side, plies)
+    if not keeps_pace("{kind}, {side} by {side}, {plies} plies", games, plies) { is_quick = false }
+  }
+
+  if is_quick { 0 } else { 1 }
 }
