@@ -24,6 +24,6 @@ SPEC.md describes a family of games, and leaves these rules open. Each has the a
 - No move reaches a goal of captures if overflow is returned, though a position can be set up with it reached.
 - Spreads are different moves if they differ in their start, direction or drops, even where overflow leaves the same position.
 - The order of the moves is fixed, so a seeded game always plays out alike. Placements come first, by square. Spreads follow by square, then up, right, down and left, then by distance, and then by drop mask.
-- Of several quickest wins, `forced_win` gives the one whose move is listed first.
+- Of several quickest wins, `forced_win` gives the one whose move is listed first. In `winning_line`, each player makes the first listed of their best moves.
 - A forced win has an even number of plies if all of the defender's last moves lose at once. A game that's over has no forced win.
 - An Undo also fits a copy of its game, or a game with the same start and moves.

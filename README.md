@@ -88,7 +88,7 @@ These are from bench/main.stet and bench/trial.stet, on one core of a recent x86
 
 `make` doesn't look for a road. That's left until you ask for the winner or the moves, or make another move.
 
-A search's time grows exponentially with its depth, and it has no time limit of its own. `winning_line` plays a win out with a plainer search than `forced_win` finds it with, and can take several times as long.
+A search's time grows exponentially with its depth, and it has no time limit of its own. `winning_line` takes little longer than `forced_win`, and test/pace.sh checks that.
 
 ## What's proved
 

@@ -1,5 +1,4 @@
-// The search as it was before it was tuned, on the package's public calls and with no shortcut but
-// its killer moves. Those decide which of several equal lines is played out.
+// A search on the package's public calls, with no shortcut but its killer moves.
 import towers { ForcedWin, Game, Move, Player }
 
 type PlainSearch { game: Game, attacker: Player, killers: [Move?; 256] = [none; 256] }
@@ -18,7 +17,7 @@ pub fn plain_winning_line(game: Game, max_plies: u8) -> List<Move>? {
   var search = PlainSearch { game, attacker: game.turn }, line = List<Move>()
   for left in reverse 1..=win.plies {
     horizon = if search.game.turn == game.turn { left } else { left - 1 }
-    found = if horizon == 0 { search.game.moves().first() } else { search.good_move(horizon) }
+    found = search.game.moves().first_where(move => horizon == 0 or search.is_good(move, horizon))
     move = found else panic("the win takes exactly {win.plies} plies")
     _ = search.game.make(move)
     line.push(move)

@@ -1,8 +1,8 @@
-// Compares `forced_win` with answers that are found another way, deeper and on larger boards than
-// an unoptimized test can manage. test/audit.sh builds and runs it.
+// Compares `forced_win` and `winning_line` with answers that are found another way, deeper and on
+// larger boards than an unoptimized test can manage. test/audit.sh builds and runs it.
 import random
 import towers { Board, ForcedWin, Game, Goal, Overflow, Rules }
-import /tests/plain_search { plain_forced_win }
+import /tests/plain_search { plain_forced_win, plain_winning_line }
 import ./drawn { GoalKind }
 import ./solved
 
@@ -22,18 +22,33 @@ fn Tally.compare(edit self, game: Game, max_plies: u8, expected: ForcedWin?) {
   @by_plies[expected?.plies else 0] += 1
 }
 
+fn Tally.compare_with_plain(edit self, game: Game, max_plies: u8) {
+  win = plain_forced_win(game, max_plies)
+  @compare(game, max_plies, win)
+  if win is none { return }
+
+  line = game.winning_line(max_plies) else []
+  expected = plain_winning_line(game, max_plies) else panic("it found a win")
+  if line != expected {
+    show_search(game, max_plies)
+    panic("the line was {line}, and not {expected}")
+  }
+}
+
 fn check_search(game: Game, max_plies: u8, expected: ForcedWin?) {
   found = game.forced_win(max_plies)
   if found != expected {
-    rules = game.rules
-    Console.print(game.diagram())
-    Console.print(
-      "{game.turn} to move, captured {game.captured(:white)} and {game.captured(:black)}"
-    )
-    Console.print("{rules.pieces} pieces, carry {rules.carry_limit}, height {rules.height_limit}")
-    Console.print("{rules.overflow} overflow, {rules.goal}, within {max_plies} plies")
+    show_search(game, max_plies)
     panic("the search gave {describe(found)}, and not {describe(expected)}")
   }
+}
+
+fn show_search(game: Game, max_plies: u8) {
+  rules = game.rules
+  Console.print(game.diagram())
+  Console.print("{game.turn} to move, captured {game.captured(:white)} and {game.captured(:black)}")
+  Console.print("{rules.pieces} pieces, carry {rules.carry_limit}, height {rules.height_limit}")
+  Console.print("{rules.overflow} overflow, {rules.goal}, within {max_plies} plies")
 }
 
 fn describe(win: ForcedWin?) -> Text {
@@ -112,7 +127,7 @@ fn compare_deep_searches(edit rng: random.Rng, effort: Int) {
       for _ in 0..games * effort {
         positions = drawn.random_play(edit rng, columns, rows, kind)
         game = rng.choice(positions.last_items(max_plies + 1)) else continue
-        tally.compare(game, max_plies, plain_forced_win(game, max_plies))
+        tally.compare_with_plain(game, max_plies)
       }
     }
 
@@ -130,7 +145,7 @@ fn compare_even_wins(edit rng: random.Rng, kind: GoalKind, effort: Int) {
     if positions.last() is some(last) and drawn.is_trapped(last) {
       for back in 2..=min(even_plies, positions.size) by 2 {
         game = positions[positions.size - back]
-        tally.compare(game, even_plies, plain_forced_win(game, even_plies))
+        tally.compare_with_plain(game, even_plies)
       }
     }
   }
