@@ -37,6 +37,11 @@ test "a diagram that breaks the rules is refused" {
   expect Game.set_up(notched, "# w .\n. . .", captured: [5, 0]) fails :too_many_pieces(:white)
 }
 
+test "a tower that's too tall for a word is too tall" {
+  rules = Rules { ..notched, pieces: 100, height_limit: 63 }
+  expect Game.set_up(rules, "# . .\n. {"w".repeat(64)} .") fails :too_tall(1)
+}
+
 // Whether a move makes a road for the player who makes it.
 fn Game.makes_a_road(edit self, move: Move) -> Bool {
   undo = @make(move)
