@@ -42,6 +42,30 @@ test "a tower that's too tall for a word is too tall" {
   expect Game.set_up(rules, "# . .\n. {"w".repeat(64)} .") fails :too_tall(1)
 }
 
+test "a tower of any size is set up, or refused for what's really wrong with it" (seed: u64) {
+  var rng = random.new(seed)
+  rules = Rules { ..notched, pieces: u32(rng.below(64)), height_limit: 1 + rng.below(63) }
+  var letters: List<Text> = List.filled_by(1 + rng.below(128), _ => ["w", "b"][rng.below(2)])
+  is_misspelled = rng.below(4) == 0
+  if is_misspelled {
+    letters.insert(rng.below(letters.size), ["W", ".", "#", "é"][rng.below(4)])
+  }
+
+  cell = letters.join("")
+  diagram = "# . .\n. {cell} ."
+  if is_misspelled {
+    expect Game.set_up(rules, diagram) fails :not_a_tower(cell)
+  } else if letters.size > rules.height_limit {
+    expect Game.set_up(rules, diagram) fails :too_tall(1)
+  } else if cell.count("w") > rules.pieces {
+    expect Game.set_up(rules, diagram) fails :too_many_pieces(:white)
+  } else if cell.count("b") > rules.pieces {
+    expect Game.set_up(rules, diagram) fails :too_many_pieces(:black)
+  } else {
+    expect Game.set_up(rules, diagram).tower(1).text() == cell
+  }
+}
+
 // Whether a move makes a road for the player who makes it.
 fn Game.makes_a_road(edit self, move: Move) -> Bool {
   undo = @make(move)
