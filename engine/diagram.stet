@@ -42,7 +42,12 @@ pub fn Game.set_up(
       square = board.square_at(column, row)
       if (cell == "#") == rules.board.has(square) { fail :wrong_shape }
       if cell == "#" { continue }
-      stack = Tower.parse(cell) else fail :not_a_tower(cell)
+      stack = Tower.parse(cell) else {
+        // A tower that no word can hold is over every height limit.
+        if cell.bytes.all(letter => letter is 'w' | 'b') { fail :too_tall(square) }
+        fail :not_a_tower(cell)
+      }
+
       if stack.height() > rules.height_limit { fail :too_tall(square) }
       game.set_tower(square, stack)
     }
