@@ -44,8 +44,9 @@ test "a tower that's too tall for a word is too tall" {
 
 test "a tower of any size is set up, or refused for what's really wrong with it" (seed: u64) {
   var rng = random.new(seed)
-  rules = Rules { ..notched, pieces: u32(rng.below(64)), height_limit: 1 + rng.below(63) }
-  var letters: List<Text> = List.filled_by(1 + rng.below(128), _ => ["w", "b"][rng.below(2)])
+  height = 1 + rng.below([8, 128][rng.below(2)])
+  rules = Rules { ..notched, pieces: u32(rng.below(height + 1)), height_limit: 1 + rng.below(63) }
+  var letters: List<Text> = List.filled_by(height, _ => ["w", "b"][rng.below(2)])
   is_misspelled = rng.below(4) == 0
   if is_misspelled {
     letters.insert(rng.below(letters.size), ["W", ".", "#", "é"][rng.below(4)])
