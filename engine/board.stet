@@ -127,6 +127,7 @@ pub BoardError is Shown {
 }
 
 pub fn Board.rectangle(columns: Side, rows: Side) -> Board {
+  claim result.columns == columns and result.rows == rows
   claim every square in 0..64 {
     result.has(square) == (square % 8 < columns and square / 8 < rows)
   }

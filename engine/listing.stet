@@ -245,7 +245,11 @@ pub inline fn Moves.get(self, n: Int) -> Move? {
   none
 }
 
-pub inline fn Moves.first(self) -> Move? { @get(0) }
+pub inline fn Moves.first(self) -> Move? {
+  claim if @is_sound() { result?.code == @codes().first() }
+
+  @get(0)
+}
 
 // Counts the moves that are left, without listing them.
 pub inline fn Moves.count(self) -> Int {
