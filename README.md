@@ -109,7 +109,7 @@ Those are about calls that return. A loop over the moves is also proved never to
 
 - **The search's answers.** That a forced win holds, that none is missed, and which move and line are picked:
   - `stet test` compares it with trying every move, on random boards, limits and positions.
-  - test/audit.sh compares it to 9 plies with twelve small games that are solved outright, which have about 3,500 wins of an even length. It also compares it with a plain search, to 9 plies on 3 by 3, 7 on 5 by 5 and 5 on 8 by 8. slow/audit.sh does 20 times as much. Wins of four or more plies with an even length are rare in road games, and those get only a few tries.
+  - test/audit.sh compares it to 9 plies with fourteen small games that are solved outright, which have about 4,000 wins of an even length. It also compares it with a plain search, to 9 plies on 3 by 3, 7 on 5 by 5 and 5 on 8 by 8. slow/audit.sh does 20 times as much. Wins of four or more plies with an even length are rare in road games. It tries about 280, nearly all on boards of four or five squares.
   - A move that it skips as no win in three plies leaves the defender a safe reply, and one that it skips as no answer to a threat does lose.
 - **Reading and writing.** That `Board.parse`, `Game.set_up`, `Move.spread` and `Move.parse` build the board, position or move that they were given, and that diagrams and names read back.
 - **The rules as a whole.** The proofs could share a misreading of the rules, so random games are also compared with a plain model that keeps lists of pieces.

@@ -92,12 +92,15 @@ fn compare_solved_games(effort: Int) {
     small_game("# . ./. . ./. . #", 4, 2, 2, :captured, :road),
     small_game(". . . ./. . . ./. . . .", 3, 1, 1, :returned, :road),
 
-    // Few road games have a win in four plies, and this is one.
+    // Few road games have a longer win of an even length than two plies, and these do.
     small_game(". # ./. . ./. # .", 5, 1, 3, :returned, :road, captured: [0, 3]),
+    small_game("# ./# ./. .", 5, 1, 3, :returned, :road, captured: [0, 1]),
+    small_game(". . ./# # .", 5, 1, 3, :returned, :road),
   ]
 
-  var tally = Tally {}
+  var roads = Tally {}, others = Tally {}
   for start in games {
+    edit tally = if start.rules.goal is :road { roads } else { others }
     for index, (game, win) in solved.solve(start, deepest) {
       // Wins of an even length are rare, so none of those is passed over.
       is_even = win is some(found) and found.plies % 2 == 0
@@ -105,7 +108,8 @@ fn compare_solved_games(effort: Int) {
     }
   }
 
-  tally.report("Solved games", [1, 2, 3, 4, 5, 6, 7, 8, 9], 200)
+  roads.report("Solved road games", [1, 2, 3, 4, 5, 6, 7, 9], 50)
+  others.report("Other solved games", [1, 2, 3, 4, 5, 6, 7, 8, 9], 200)
 }
 
 // Each setting is a board's columns and rows, a depth, and how many games the plain search can
