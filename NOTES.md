@@ -7,6 +7,9 @@ SPEC.md describes a family of games, and leaves these rules open. Each has the a
 - **Which pieces overflow?** Those at the bottom of the tower, so that buried pieces matter. The choice between capture and return applies to both players' pieces, whoever moved, and a returned piece goes to its owner's hand.
 - **How do pieces leave the hand?** One at a time, onto an empty square, in place of a spread.
 - **How large can a game be?** The sizes come from the words that hold them: a board of 8 by 8, a tower of 63 and a carry of 8. There are two players, since an owner is one bit.
+- **How long may a search take?** As long as it needs, and a caller can't stop it. It doesn't remember positions, so even a tiny game is slow to search deeply: 3 by 3 with three pieces each takes 3 seconds for 19 plies and 16 for 21. A limit on the work, or a table that the caller owns, would be a new call.
+- **Should rules whose goal can't be reached be refused?** They're accepted, and the game is then played to the last move with no warning. That happens with a goal of captures if overflow is returned or the goal is more than `pieces`, and with a road that the holes rule out. `set_up` also accepts captured pieces where overflow is returned.
+- **Is a hash enough to tell one game's Undo from another's?** It's taken to be, since that keeps an Undo small. It guards against a caller's mistake, and someone who sets out to build two starts with one hash can.
 
 ## Rules that must always hold
 1. Each player's pieces on the board, in hand and captured add up to the starting number.
@@ -26,4 +29,5 @@ SPEC.md describes a family of games, and leaves these rules open. Each has the a
 - The order of the moves is fixed, so a seeded game always plays out alike. Placements come first, by square. Spreads follow by square, then up, right, down and left, then by distance, and then by drop mask.
 - Of several quickest wins, `forced_win` gives the one whose move is listed first. In `winning_line`, each player makes the first listed of their best moves.
 - A forced win has an even number of plies if all of the defender's last moves lose at once. A game that's over has no forced win.
+- `game_is_over` is the reason only once a goal has been reached. A player who has lost by having no move is told what's wrong with the move that they tried.
 - An Undo also fits a copy of its game, or a game with the same start and moves.

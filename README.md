@@ -88,7 +88,7 @@ These are from bench/main.stet and bench/trial.stet, on one core of a recent x86
 
 `make` doesn't look for a road. That's left until you ask for the winner or the moves, or make another move.
 
-A search's time grows exponentially with its depth, and it has no time limit of its own. `winning_line` takes little longer than `forced_win`, and test/pace.sh checks that.
+A search's time grows exponentially with its depth, even in a tiny game, and it has no time limit of its own. `winning_line` takes little longer than `forced_win`, and test/pace.sh checks that.
 
 ## What's proved
 
@@ -101,7 +101,7 @@ These hold on every board and under all rules, for a game that starts from `Game
 - **Legal moves.** `make` and `refusal` accept just the legal moves, and a refused move changes nothing. Which reason they give is only tested.
 - **The winner.** `winner()` is right, and a game has no moves once a goal is reached. A road is found just where a chain of a player's tops joins opposite sides, so no quick test or remembered answer can hide one.
 - **One of the search's shortcuts.** Where no move makes a road at once, the test for whether a move might threaten one passes every move after which its player could make one. How the search uses that test is only tested.
-- `moves`, `move_count`, `make`, `unmake`, `winner` and `forced_win` never allocate.
+- `moves`, `move_count`, `make`, `unmake`, `winner` and `forced_win` never allocate. That's checked in this package's own native builds, and not again in your program.
 
 Those are about calls that return. A loop over the moves is also proved never to panic, and so are `make` and `unmake`, except in the code that handles overflow. That every call ends isn't proved.
 
@@ -116,6 +116,6 @@ Those are about calls that return. A loop over the moves is also proved never to
 
 ## What's checked at run time
 
-Each Undo is checked against a 64-bit hash of the game so far. One from another position is refused unless the hashes happen to match, and if they did, nothing above would cover that game.
+Each Undo is checked against a 64-bit hash of the game so far. One from another position is refused unless the hashes happen to match, and if they did, nothing above would cover that game. That games which start almost alike have different hashes is tested.
 
 Indexes and sums that aren't proved safe are checked too. None of those is in the code that your program inlines to list, count, make or unmake moves, and test/importer.sh sees to that.
