@@ -1,15 +1,7 @@
 # Notes
 
 ## Open questions
-SPEC.md describes a family of games, and leaves these rules open. Each has the answer that the package takes.
-
-- **How is a game won?** A player who has no legal move loses. A designer may add one goal: a road of tops between opposite sides of the board, or a number of captures. There are no draws, and a position may repeat.
-- **Which pieces overflow?** Those at the bottom of the tower, so that buried pieces matter. The choice between capture and return applies to both players' pieces, whoever moved, and a returned piece goes to its owner's hand.
-- **How do pieces leave the hand?** One at a time, onto an empty square, in place of a spread.
-- **How large can a game be?** The sizes come from the words that hold them: a board of 8 by 8, a tower of 63 and a carry of 8. There are two players, since an owner is one bit.
-- **How long may a search take?** As long as it needs, and a caller can't stop it. It doesn't remember positions, so even a tiny game is slow to search deeply: 3 by 3 with three pieces each takes 3 seconds for 19 plies and 16 for 21. A limit on the work, or a table that the caller owns, would be a new call.
-- **Should rules whose goal can't be reached be refused?** They're accepted, and the game is then played to the last move with no warning. That happens with a goal of captures if overflow is returned or the goal is more than `pieces`, and with a road that the holes rule out. `set_up` also accepts captured pieces where overflow is returned.
-- **Is a hash enough to tell one game's Undo from another's?** It's taken to be, since that keeps an Undo small. It guards against a caller's mistake, and someone who sets out to build two starts with one hash can.
+None. The owner has settled the seven that were here, and their answers are among the rules below.
 
 ## Rules that must always hold
 1. Each player's pieces on the board, in hand and captured add up to the starting number.
@@ -20,8 +12,16 @@ SPEC.md describes a family of games, and leaves these rules open. Each has the a
 6. A forced win holds against every defense, and none within the depth asked for is missed.
 7. Listing, making and undoing moves, and searching for a win, never allocate.
 8. A game is over just when a goal has been reached or the player to move has no move.
+9. No verdict is wrong, even by a ply or by a rare chance, and two different positions are never taken for one.
+10. Judging, solving and the forced win agree wherever they overlap, and leave the designer's game as it was.
+11. Judging never takes more steps than its limit, and solving never holds more positions than its limit.
+12. Judging allocates nothing but room for its answer, and a request always gets the same answer and steps.
 
 ## Other rules
+- There are two players. No game ends in a draw, which is only a verdict, and a position may repeat.
+- Both players' pieces overflow in the same way, whoever moved.
+- Rules whose goal can't be reached are accepted with no warning, and the game is then played to the last move. `set_up` also accepts captured pieces where overflow is returned.
+- An Undo's hash guards against a caller's mistake. Someone who sets out to build two starts with one hash can.
 - A spread can uncover the opponent's road or push out the mover's own pieces, and so lose. If one move reaches the goal for both players, the mover wins. In a position that's set up that way, the player who isn't to move wins.
 - A road's squares touch along an edge, and its sides are those of the board's rectangle, even if a side is all holes. On a board that's one square across, a road has to run its length.
 - No move reaches a goal of captures if overflow is returned, though a position can be set up with it reached.
@@ -31,3 +31,8 @@ SPEC.md describes a family of games, and leaves these rules open. Each has the a
 - A forced win has an even number of plies if all of the defender's last moves lose at once. A game that's over has no forced win.
 - `game_is_over` is the reason only once a goal has been reached. A player who has lost by having no move is told what's wrong with the move that they tried.
 - An Undo also fits a copy of its game, or a game with the same start and moves.
+- A game that's over is a win or a loss in 0 for the player to move, whatever the depth or the limit on the work.
+- Once every move has a win or a loss, greater depths take no more steps, so the depth that was asked for counts as finished. That's also so of a game that's over.
+- The steps that judging reports include those of a depth that it didn't finish. A limit of just the steps that a depth needs finishes that depth.
+- A limit of 0 positions always fails, since the position that's given counts.
+- Rules are other rules if any of their fields differs, even one that makes no difference to play from that position.
