@@ -7,6 +7,7 @@ import ./engine/game
 import ./engine/move
 import ./engine/rules
 import ./engine/tower
+import ./engine/verdict
 
 pub type Rules = rules.Rules
 pub type CarryLimit = rules.CarryLimit
@@ -21,6 +22,12 @@ pub type ForcedWin = game.ForcedWin
 pub type Moves = game.Moves
 pub type Undo = game.Undo
 pub type SetupError = game.SetupError
+pub type Judgment = game.Judgment
+
+pub type Answer = verdict.Answer
+pub type MoveVerdict = verdict.MoveVerdict
+pub type Plies = verdict.Plies
+pub type Verdict = verdict.Verdict
 
 pub type Height = tower.Height
 pub type Player = tower.Player

@@ -1,5 +1,5 @@
 // A game in progress. It's one plain value with no heap memory, so it's cheap to copy.
-part diagram, finishing, line, listing, outcome, outlook, overflow, play, search, soon
+part diagram, finishing, judging, line, listing, outcome, outlook, overflow, play, search, soon
 part soundness, threats
 part proofs/batching
 part proofs/completeness
@@ -15,6 +15,7 @@ import ./road { is_part }
 import ./rules { CarryLimit, Rules }
 import ./spread { Spread }
 import ./tower { Height, Player, Tower }
+import ./verdict { Answer, MoveVerdict, Verdict, answer_of }
 
 // The arrays of two have white's entry and then black's.
 pub type Game {

@@ -1,0 +1,78 @@
+import random
+import towers { ForcedWin, Game }
+import ./helpers { play, rules_of, settled, summary }
+import ./plain_judge { plain_verdicts }
+import ./variants { played_game, random_game }
+
+fn buried_road() -> Game {
+  Game.set_up(rules_of(3, 3, 6, 3, 3, :captured, :road), ". . .\nwww b .\n. . b")
+}
+
+fn risky_road() -> Game {
+  rules = rules_of(3, 3, 4, 2, 2, :captured, :road)
+  Game.set_up(rules, "b bw wb\n. . .\n. . w", captured: [1, 1])
+}
+
+test "every win within the depth is found, and the quickest is the best" {
+  deep = buried_road().judge(5)
+  expect deep.depth == 5 and deep.answer.moves.size == 18
+  expect summary(deep.answer) == "win in 1 by 2a2>11" and deep.answer.winner() == :white
+  expect settled(deep.answer) == [
+    "2a2+: win in 5",
+    "3a2+: win in 3",
+    "2a2>: win in 3",
+    "2a2>11: win in 1",
+    "2a2-: win in 5",
+    "3a2-: win in 3",
+  ]
+
+  expect settled(buried_road().judge(2).answer) == ["2a2>11: win in 1"]
+}
+
+test "losses are found too, and an open move is better" {
+  deep = risky_road().judge(4).answer
+  expect deep.moves.size == 9 and summary(deep) == "win in 3 by 2b3<"
+  expect settled(deep) == ["b3-: loss in 1", "2b3-11: loss in 2", "2b3<: win in 3"]
+
+  shallow = risky_road().judge(2).answer
+  expect settled(shallow) == ["b3-: loss in 1", "2b3-11: loss in 2"]
+  expect summary(shallow) == "open by c1+" and shallow.winner() is none
+}
+
+test "a game that's over has its winner, 0 plies and no moves" {
+  var game = risky_road()
+  _ = play(edit game, "b3-")
+  answer = game.judge(each(u8(0), 4, 255)).answer
+  expect answer.winner() == :black and summary(answer) == "win in 0" and answer.moves.is_empty()
+}
+
+test "at depth 0 every move is open" {
+  answer = buried_road().judge(0).answer
+  expect answer.moves.size == 18 and settled(answer).is_empty() and summary(answer) == "open by a1"
+}
+
+fn expect_plain_verdicts(game: Game, max_plies: u8) {
+  answer = game.judge(max_plies).answer
+  expect answer.moves == plain_verdicts(game, max_plies)
+
+  win = if answer.verdict is :win(plies) and answer.best is some(move) {
+    ForcedWin { move, plies: u8(plies) }
+  } else {
+    none
+  }
+
+  expect win == game.forced_win(max_plies)
+}
+
+// Each setting is the longest side of the board, and a depth that trying every move can manage.
+test "judging agrees with trying every move, and with the forced win" (seed: u64) {
+  set_time_limit(120s)
+  var rng = random.new(seed)
+  for (max_side, max_plies) in [(2, u8(5)), (3, 3), (4, 2), (8, 1)] {
+    expect_plain_verdicts(random_game(edit rng, max_side).0, max_plies)
+  }
+
+  for (columns, rows, max_plies) in [(2, 2, u8(8)), (3, 2, 6), (3, 3, 4), (4, 4, 3)] {
+    expect_plain_verdicts(played_game(edit rng, columns, rows), max_plies)
+  }
+}
