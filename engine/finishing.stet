@@ -66,18 +66,22 @@ inline fn Game.first_win(
 // Returns the first listed move that's good, in a game that isn't over. It only tries placements on
 // these squares, and the spreads that are worth trying. That's asked of many spreads at once, with
 // all the pieces that they could lift and all the squares that they could land on.
+//
+// Each tower that it looks at takes a step, and so does each move that it asks about.
 inline fn Game.first_move(
   edit self,
   squares: Squares,
   is_worth_trying: fn(Tower, Squares) -> Bool,
-  is_good: fn(edit Game, Move) -> Bool,
+  is_good: fn(edit Game, Move) -> Bool fails OutOfSteps,
 ) -> Move? {
   var placements = @placements(@turn) & squares, sources = @sources(@turn)
   while board.pop_square(edit placements) is some(square) {
+    Work.spend(1)
     if is_good(edit self, Move.place(square)) { return Move.place(square) }
   }
 
   while board.pop_square(edit sources) is some(from) {
+    Work.spend(1)
     lift = @lift(from)
     lifted = tower.of_owners(@tower(from).word, lift)
     if not is_worth_trying(lifted, board.around(from, lift)) { continue }
@@ -89,6 +93,7 @@ inline fn Game.first_move(
       }
 
       for index in drops.mask_count(lift, too_short)..drops.mask_count(lift, reach) {
+        Work.spend(1)
         move = with_mask(from, direction, drops.nth_mask(lift, index))
         if is_good(edit self, move) { return move }
       }
@@ -151,7 +156,7 @@ inline fn Game.each_landing(self, move: Move, visit: fn(Int, Square, Lift, Bool)
 }
 
 fn Game.wins_at_once(edit self, move: Move) -> Bool {
-  undo = @make_legal(move)
+  undo = @try_move(move)
   has_won = @winner() == undo.mover
   @unmake(undo)
   has_won

@@ -2,6 +2,8 @@ import random
 import /tests/variants { played_game, random_game }
 import ./board { Board }
 
+with Work = Unlimited {}
+
 const notched = Rules {
   board: Board.parse("# . .\n. . .") catch _ { panic("that's a board") },
   pieces: 5,

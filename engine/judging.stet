@@ -11,7 +11,10 @@ pub fn Game.judge(self, max_plies: u8) -> Judgment {
   moves.reserve(@move_count())
   for move in @moves() { moves.push(MoveVerdict { move, verdict: :open }) }
 
-  @settle(edit moves, max_plies)
+  with Work = Unlimited {} {
+    @settle(edit moves, max_plies) catch _ { work.has_no_limit() }
+  }
+
   Judgment { answer: answer_of(@turn, @winner(), moves), depth: max_plies }
 }
 

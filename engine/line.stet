@@ -5,6 +5,12 @@ part of game
 // Where several moves are as good, each player makes the one that's listed first.
 pub fn Game.winning_line(self, max_plies: u8) -> List<Move>? {
   win = try @forced_win(max_plies)
+  with Work = Unlimited {} {
+    @line_of(win) catch _ { work.has_no_limit() }
+  }
+}
+
+fn Game.line_of(self, win: ForcedWin) -> List<Move> {
   var game = copy self, killers: Killers = [Move.place(0); 256], line: List<Move> = [win.move]
   _ = game.make_legal(win.move)
   for left in reverse 1..win.plies {

@@ -14,6 +14,12 @@ pub data ForcedWin { move: Move, plies: u8 }
 pub fn Game.forced_win(self, max_plies: u8) -> ForcedWin? {
   claim never allocates
 
+  with Work = Unlimited {} {
+    @quickest_win(max_plies) catch _ { work.has_no_limit() }
+  }
+}
+
+fn Game.quickest_win(self, max_plies: u8) -> ForcedWin? {
   if max_plies == 0 or @winner() is not none { return none }
   var game = copy self, killers: Killers = [Move.place(0); 256]
   if game.winning_move() is some(move) { return ForcedWin { move, plies: 1 } }
@@ -35,6 +41,15 @@ pub fn Game.forced_win(self, max_plies: u8) -> ForcedWin? {
 // The move that was last found to be good, for each number of plies left. Positions at one depth
 // are much alike, so it's often good again.
 type Killers = [Move; 256]
+
+// A search takes a step for each move that it makes, as well as those that `first_move` counts.
+inline fn Game.try_move(edit self, move: Move) -> Undo {
+  Work.spend(1)
+  @make_legal(move)
+}
+
+// Pays for a loop over the towers that the player to move could spread.
+inline fn Game.spend_on_towers(self) { Work.spend(@sources(@turn).count_ones()) }
 
 // Whether the player to move can force a win within `plies`, in a game that isn't over.
 fn Game.can_force(edit self, plies: u8, edit killers: Killers) -> Bool {
@@ -63,7 +78,7 @@ fn Game.first_forcing_move(edit self, plies: u8, edit killers: Killers) -> Move?
 fn Game.is_forcing(edit self, move: Move, plies: u8, edit killers: Killers) -> Bool {
   require plies > 1
 
-  undo = @make_legal(move)
+  undo = @try_move(move)
   is_forcing = @goal_winner() is none and not @can_last(plies - 1, edit killers)
   @unmake(undo)
   is_forcing
@@ -106,7 +121,7 @@ inline fn Game.can_last(edit self, plies: u8, edit killers: Killers) -> Bool {
 }
 
 fn Game.is_lasting(edit self, move: Move, plies: u8, edit killers: Killers) -> Bool {
-  undo = @make_legal(move)
+  undo = @try_move(move)
   is_lasting = match @winner() {
     some(winner) => winner == undo.mover
     none if plies == 1 => true
@@ -139,7 +154,8 @@ fn Game.best_defense(edit self, parries: Squares) -> Move? {
 
 // Returns a defense's score, unless it's no higher than `floor` or loses within two plies.
 fn Game.score_above(edit self, floor: Int, defense: Move) -> Int? {
-  undo = @make_legal(defense)
+  undo = @try_move(defense)
+  @spend_on_towers()
   replies = @move_count()
   is_open = replies > 0
   var score = -replies

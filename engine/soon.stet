@@ -16,7 +16,10 @@ fn Game.first_quick_win(edit self, plies: u8, edit killers: Killers) -> Move? {
 
 // Returns the first listed move that's forcing, and doesn't ask about those that leave a safe
 // reply.
-inline fn Game.first_hopeful_move(edit self, is_forcing: fn(edit Game, Move) -> Bool) -> Move? {
+inline fn Game.first_hopeful_move(
+  edit self,
+  is_forcing: fn(edit Game, Move) -> Bool fails OutOfSteps,
+) -> Move? {
   match @rules.goal {
     :last_move => @first_trapping_move(is_forcing)
     :captures(target) => @first_capturing_move(target, is_forcing)
@@ -24,7 +27,10 @@ inline fn Game.first_hopeful_move(edit self, is_forcing: fn(edit Game, Move) -> 
   }
 }
 
-inline fn Game.first_trapping_move(edit self, is_forcing: fn(edit Game, Move) -> Bool) -> Move? {
+inline fn Game.first_trapping_move(
+  edit self,
+  is_forcing: fn(edit Game, Move) -> Bool fails OutOfSteps,
+) -> Move? {
   tops = @sources(@turn.opponent())
   squares = @rules.board.squares
   @first_move(
@@ -50,7 +56,7 @@ inline fn steps_out_of_line(from: Square, other: Square) -> Squares {
 inline fn Game.first_capturing_move(
   edit self,
   target: Int,
-  is_forcing: fn(edit Game, Move) -> Bool,
+  is_forcing: fn(edit Game, Move) -> Bool fails OutOfSteps,
 ) -> Move? {
   tops = @sources(@turn.opponent())
   empty = @empty
@@ -80,10 +86,14 @@ inline fn can_idle(tops: Squares, empty: Squares) -> Bool {
 }
 
 // A defender who can wait is only beaten by a move that threatens a road.
-inline fn Game.first_threatening_move(edit self, is_forcing: fn(edit Game, Move) -> Bool) -> Move? {
+inline fn Game.first_threatening_move(
+  edit self,
+  is_forcing: fn(edit Game, Move) -> Bool fails OutOfSteps,
+) -> Move? {
   tops = @sources(@turn.opponent())
   placements = @placements(@turn.opponent())
   parries = @parries()
+  @spend_on_towers()
   outlook = @outlook()
 
   // The attacker's own placement takes one of the defender's squares.

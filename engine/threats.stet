@@ -32,7 +32,7 @@ inline fn Game.parries_of(edit self, threat: Move?) -> Squares {
 inline fn Game.first_parry(
   edit self,
   parries: Squares,
-  is_good: fn(edit Game, Move) -> Bool,
+  is_good: fn(edit Game, Move) -> Bool fails OutOfSteps,
 ) -> Move? {
   @first_move(parries, (_, landing) => landing & parries != 0, is_good)
 }
