@@ -8,6 +8,7 @@ import ./engine/move
 import ./engine/rules
 import ./engine/tower
 import ./engine/verdict
+import ./engine/work
 
 pub type Rules = rules.Rules
 pub type CarryLimit = rules.CarryLimit
@@ -23,6 +24,7 @@ pub type Moves = game.Moves
 pub type Undo = game.Undo
 pub type SetupError = game.SetupError
 pub type Judgment = game.Judgment
+pub type Limit = work.Limit
 
 pub type Answer = verdict.Answer
 pub type MoveVerdict = verdict.MoveVerdict

@@ -16,7 +16,7 @@ import ./rules { CarryLimit, Rules }
 import ./spread { Spread }
 import ./tower { Height, Player, Tower }
 import ./verdict { Answer, MoveVerdict, Verdict, answer_of }
-import ./work { OutOfSteps, Unlimited, Work }
+import ./work { Budget, Limit, OutOfSteps, Unlimited, Work }
 
 // The arrays of two have white's entry and then black's.
 pub type Game {

@@ -1,33 +1,52 @@
 // Judging every move, a ply deeper at a time, with the search that finds forced wins.
 part of game
 
-// The answer has every win and loss within `depth` plies, and no others.
-pub data Judgment { answer: Answer, depth: u8 }
+// The answer has every win and loss within `depth` plies, and no others. The steps include any that
+// went on a depth that wasn't finished.
+pub data Judgment { answer: Answer, depth: u8, steps: Int }
 
 // Gives each legal move a win or a loss if it has one within `max_plies`, and leaves it open if
-// not.
-pub fn Game.judge(self, max_plies: u8) -> Judgment {
-  var moves = List<MoveVerdict>()
+// not. If that would take more than `max_steps`, the answer is that of the last depth to finish.
+pub fn Game.judge(self, max_plies: u8, max_steps: Limit = Int.max_value()) -> Judgment {
+  var moves = List<MoveVerdict>(), budget = Budget { left: max_steps }
   moves.reserve(@move_count())
   for move in @moves() { moves.push(MoveVerdict { move, verdict: :open }) }
 
-  with Work = Unlimited {} {
-    @settle(edit moves, max_plies) catch _ { work.has_no_limit() }
-  }
-
-  Judgment { answer: answer_of(@turn, @winner(), moves), depth: max_plies }
+  depth = @settle(edit moves, max_plies, edit budget)
+  Judgment { answer: answer_of(@turn, @winner(), moves), depth, steps: max_steps - budget.left }
 }
 
-fn Game.settle(self, edit moves: [MoveVerdict], max_plies: u8) {
+// Returns the greatest depth that it finished. The search never sees either limit, so it takes the
+// same steps in the same order whatever they are.
+fn Game.settle(self, edit moves: [MoveVerdict], max_plies: u8, edit budget: Budget) -> u8 {
   claim never allocates
 
   var game = copy self, killers: Killers = [Move.place(0); 256]
   for plies in 1..=max_plies {
-    for edit each in moves {
-      if each.verdict is :open {
-        each.verdict = game.verdict_in(plies, each.move, edit killers)
+    with Work = edit budget {
+      game.deepen(edit moves, plies, edit killers) catch _ {
+        reopen(edit moves, plies)
+        return plies - 1
       }
     }
+  }
+
+  max_plies
+}
+
+// Settles the moves that win or lose in just this many plies, given that the quicker ones are.
+fn Game.deepen(edit self, edit moves: [MoveVerdict], plies: u8, edit killers: Killers) {
+  require plies > 0
+
+  for edit each in moves {
+    if each.verdict is :open { each.verdict = @verdict_in(plies, each.move, edit killers) }
+  }
+}
+
+// Forgets what was found at a depth that wasn't finished.
+fn reopen(edit moves: [MoveVerdict], plies: u8) {
+  for edit each in moves {
+    if each.verdict == :win(plies) or each.verdict == :loss(plies) { each.verdict = :open }
   }
 }
 

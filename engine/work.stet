@@ -1,5 +1,8 @@
 // Counting a search's work in steps, so that it can be stopped at the same point every time.
 
+// The most steps or positions that a caller allows.
+pub type Limit = Int where it >= 0
+
 pub type OutOfSteps {}
 
 // A search asks for its steps before it takes them. One that's refused stops where it is, with its
@@ -16,3 +19,12 @@ pub Unlimited is Work {
 
 // For a search that was given Unlimited, and so can't have run out.
 pub fn has_no_limit() -> never { panic("a search with no limit ran out of steps") }
+
+pub data Budget { left: Limit }
+
+pub Budget is Work {
+  inline fn spend(edit self, steps: Size) {
+    if steps > @left { fail OutOfSteps {} }
+    @left -= steps
+  }
+}

@@ -1,5 +1,5 @@
 import random
-import towers { ForcedWin, Game }
+import towers { ForcedWin, Game, Judgment }
 import ./helpers { play, rules_of, settled, summary }
 import ./plain_judge { plain_verdicts }
 import ./variants { played_game, random_game }
@@ -42,7 +42,7 @@ test "losses are found too, and an open move is better" {
 test "a game that's over has its winner, 0 plies and no moves" {
   var game = risky_road()
   _ = play(edit game, "b3-")
-  answer = game.judge(each(u8(0), 4, 255)).answer
+  answer = game.judge(each(u8(0), 4, 255), max_steps: each(0, 100)).answer
   expect answer.winner() == :black and summary(answer) == "win in 0" and answer.moves.is_empty()
 }
 
@@ -74,5 +74,53 @@ test "judging agrees with trying every move, and with the forced win" (seed: u64
 
   for (columns, rows, max_plies) in [(2, 2, u8(8)), (3, 2, 6), (3, 3, 4), (4, 4, 3)] {
     expect_plain_verdicts(played_game(edit rng, columns, rows), max_plies)
+  }
+}
+
+test "a limit on the work stops a search that would never end" {
+  set_time_limit(120s)
+  game = Game.new(rules_of(8, 8, 50, 8, 12, :returned, :road))
+  judgment = game.judge(255, max_steps: 1_000_000)
+  expect judgment.answer.moves.size == 64 and settled(judgment.answer).is_empty()
+  expect 2 <= judgment.depth <= 10 and judgment.steps <= 1_000_000
+  expect game.judge(255, max_steps: 1_000_000) == judgment
+
+  idle = game.judge(255, max_steps: 0)
+  expect (idle.depth, idle.steps) == (0, 0) and idle.answer == judgment.answer
+}
+
+test "once every move is settled, greater depths take no work" {
+  game = Game.new(rules_of(2, 1, 1, 1, 1, :captured, :last_move))
+  steps = game.judge(3).steps
+  deepest = game.judge(255, max_steps: steps)
+  expect (deepest.depth, deepest.steps) == (255, steps)
+  expect settled(deepest.answer) == ["a1: win in 3", "b1: win in 3"]
+}
+
+// A limit finishes just the depths that take no more steps than that on their own.
+fn expect_finished_depth(game: Game, by_depth: [Judgment], max_steps: Int) {
+  expected = by_depth.last_where(each => each.steps <= max_steps) else panic("depth 0 is free")
+  judgment = game.judge(u8(by_depth.size - 1), max_steps)
+  expect judgment.depth == expected.depth and judgment.answer == expected.answer
+  expect expected.steps <= judgment.steps <= max_steps
+}
+
+test "the work can run out at any step" {
+  set_time_limit(120s)
+  game = each(buried_road(), risky_road())
+  by_depth = List.filled_by(4, plies => game.judge(u8(plies)))
+  for max_steps in 0..=by_depth[3].steps { expect_finished_depth(game, by_depth, max_steps) }
+}
+
+test "when the work runs out, the answer is that of the last depth to finish" (seed: u64) {
+  set_time_limit(120s)
+  var rng = random.new(seed)
+  for (columns, rows, max_plies) in [(2, 2, 9), (3, 3, 4)] {
+    game = played_game(edit rng, columns, rows)
+    by_depth = List.filled_by(max_plies + 1, plies => game.judge(u8(plies)))
+    needed = by_depth[rng.below(by_depth.size)].steps
+    for max_steps in [needed, max(needed - 1, 0), rng.below(needed + 1), Int.max_value()] {
+      expect_finished_depth(game, by_depth, max_steps)
+    }
   }
 }
