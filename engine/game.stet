@@ -1,6 +1,6 @@
 // A game in progress. It's one plain value with no heap memory, so it's cheap to copy.
-part diagram, finishing, judging, line, listing, outcome, outlook, overflow, play, search, soon
-part soundness, threats
+part diagram, finishing, judging, keys, line, listing, outcome, outlook, overflow, play, search
+part soon, soundness, threats
 part proofs/batching
 part proofs/completeness
 part proofs/gains

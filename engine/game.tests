@@ -215,3 +215,31 @@ test "a defender who is sure of a safe move can place a piece, whatever is playe
     }
   }
 }
+
+fn Game.reloaded_from(self, other: Game) -> Game {
+  var key = List<u8>(), loaded = copy other
+  @write_key(edit key)
+  loaded.load_key(key)
+  loaded
+}
+
+test "a key gives back its position, in any game with the same rules" (seed: u64) {
+  var rng = random.new(seed)
+  (start, _) = random_game(edit rng, 8)
+  var game = copy start, stale = Game { ..Game.new(start.rules), is_known_open: true }
+  for _ in 0..10 {
+    for other in [start, stale] {
+      loaded = game.reloaded_from(other)
+      expect loaded.is_same_position(game) and loaded.winner() == game.winner()
+    }
+
+    _ = game.make(game.moves().get(rng.below(max(game.move_count(), 1))) else break)
+  }
+}
+
+test "a key holds the largest counts and the tallest towers" {
+  rules = Rules { ..notched, pieces: 0xffff_ffff, height_limit: 63 }
+  diagram = "# {"b".repeat(63)} {"w".repeat(63)}\n. . ."
+  game = Game.set_up(rules, diagram, :black, captured: [0, 0xffff_0000])
+  expect game.reloaded_from(Game.new(rules)).is_same_position(game)
+}

@@ -1,0 +1,35 @@
+// A position as a few bytes, from which it can be built again. A key is the whole position and not
+// a hash, so two positions under the same rules never share one.
+part of game
+
+import leb128
+
+// Appends the turn, the hands, the captives and then the word of each tower on the board. They're
+// varints, so a tower of up to six pieces takes one byte, whatever the height limit is.
+fn Game.write_key(self, edit out: List<u8>) {
+  leb128.put(edit out, u64(Int(@turn)))
+  for count in @hands { leb128.put(edit out, count) }
+  for count in @captives { leb128.put(edit out, count) }
+
+  var squares = @rules.board.squares
+  while board.pop_square(edit squares) is some(square) { leb128.put(edit out, @tower(square).word) }
+}
+
+// Changes to the position that wrote this key, which had the same rules.
+fn Game.load_key(edit self, key: [u8]) {
+  var at = 0
+  @turn = Player.all[Int(next_number(key, edit at))]
+  for edit count in @hands { count = u32(next_number(key, edit at)) }
+  for edit count in @captives { count = u32(next_number(key, edit at)) }
+
+  var squares = @rules.board.squares
+  while board.pop_square(edit squares) is some(square) {
+    @set_tower(square, tower.of_word(next_number(key, edit at)) else panic("a tower has a marker"))
+  }
+
+  @is_known_open = false
+}
+
+inline fn next_number(key: [u8], edit at: Int) -> u64 {
+  leb128.read(key, edit at) else panic("a key has every part of its position")
+}
