@@ -25,6 +25,9 @@ pub type Undo = game.Undo
 pub type SetupError = game.SetupError
 pub type Judgment = game.Judgment
 pub type Limit = work.Limit
+pub type Solution = game.Solution
+pub type TooManyPositions = game.TooManyPositions
+pub type NotCovered = game.NotCovered
 
 pub type Answer = verdict.Answer
 pub type MoveVerdict = verdict.MoveVerdict

@@ -1,6 +1,6 @@
 // A game in progress. It's one plain value with no heap memory, so it's cheap to copy.
 part diagram, finishing, judging, keys, line, listing, outcome, outlook, overflow, play, search
-part soon, soundness, threats
+part solving, soon, soundness, threats
 part proofs/batching
 part proofs/completeness
 part proofs/gains
@@ -10,6 +10,7 @@ part proofs/unmaking
 
 import ./board { Board, Direction, Ray, Reaches, Square, Squares }
 import ./drops { DropMask, Lift, block_size }
+import ./key_set { KeyList, KeySet, Number }
 import ./move { Move, drops_are_left, drops_go_on, ray_advances, with_mask }
 import ./road { is_part }
 import ./rules { CarryLimit, Rules }
