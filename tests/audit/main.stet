@@ -1,7 +1,8 @@
-// Compares `forced_win` and `winning_line` with answers that are found another way, deeper and on
+// Compares searching, judging and solving with answers that are found another way, deeper and on
 // larger boards than an unoptimized test can manage. test/audit.sh builds and runs it.
 import random
-import towers { Board, ForcedWin, Game, Goal, Overflow, Rules }
+import towers { Board, ForcedWin, Game, Goal, MoveVerdict, Overflow, Rules, Verdict }
+import /tests/plain_judge { plain_verdicts }
 import /tests/plain_search { plain_forced_win, plain_winning_line }
 import ./drawn { GoalKind }
 import ./solved
@@ -78,8 +79,8 @@ fn small_game(
   Game.set_up(rules, diagram, :white, captured)
 }
 
-fn compare_solved_games(effort: Int) {
-  games = [
+fn small_games() -> List<Game> {
+  [
     small_game(". . ./. . .", 3, 3, 3, :captured, :last_move),
     small_game(". . ./. . ./. . .", 3, 2, 2, :captured, :last_move),
     small_game(". . . ./. # . ./. . . .", 2, 2, 3, :returned, :last_move),
@@ -97,9 +98,11 @@ fn compare_solved_games(effort: Int) {
     small_game("# ./# ./. .", 5, 1, 3, :returned, :road, captured: [0, 1]),
     small_game(". . ./# # .", 5, 1, 3, :returned, :road),
   ]
+}
 
+fn compare_solved_games(effort: Int) {
   var roads = Tally {}, others = Tally {}
-  for start in games {
+  for start in small_games() {
     edit tally = if start.rules.goal is :road { roads } else { others }
     for index, (game, win) in solved.solve(start, deepest) {
       // Wins of an even length are rare, so none of those is passed over.
@@ -157,6 +160,75 @@ fn compare_even_wins(edit rng: random.Rng, kind: GoalKind, effort: Int) {
   tally.report("Before a trap, {kind}", [2], 20)
 }
 
+fn check_verdicts(game: Game, max_plies: u8, found: [MoveVerdict], expected: [MoveVerdict]) {
+  if found != expected {
+    show_search(game, max_plies)
+    panic("the verdicts were {found}, and not {expected}")
+  }
+}
+
+// The plies of a win or a loss, and 0 for any other verdict.
+fn plies_of(verdict: Verdict) -> Int {
+  if verdict is :win(plies) | :loss(plies) { plies } else { 0 }
+}
+
+fn Tally.compare_judgment(edit self, game: Game, max_plies: u8, expected: [MoveVerdict]) {
+  check_verdicts(game, max_plies, game.judge(max_plies).answer.moves, expected)
+  for each in expected { @by_plies[plies_of(each.verdict)] += 1 }
+}
+
+// Every position is looked up in the solution. Judging has to see as much of that as its depth can.
+fn compare_solutions(effort: Int) {
+  var tally = Tally {}
+  for start in small_games() {
+    positions = solved.solve_fully(start)
+    solution = start.solve(positions.size)
+    if solution.position_count() != positions.size { panic("some positions weren't counted") }
+    for index, position in positions {
+      check_verdicts(position.game, 0, solution.answer(position.game).moves, position.moves)
+      if index % (judged_one_in * max_effort) >= effort { continue }
+
+      within = position.moves.map(each => {
+        if 1 <= plies_of(each.verdict) <= deepest {
+          each
+        } else {
+          MoveVerdict { ..each, verdict: :open }
+        }
+      })
+
+      tally.compare_judgment(position.game, deepest, within)
+    }
+  }
+
+  tally.report("Judged moves of solved games", [1, 2, 3, 4, 5, 6, 7, 8, 9], 200)
+}
+
+const judged_one_in = 4
+
+// These are like `deep_settings`, for the plain judge.
+const judged_settings = [
+  (3, 3, u8(7), 100),
+  (4, 4, 5, 100),
+  (5, 5, 5, 40),
+  (6, 6, 4, 80),
+  (8, 8, 3, 100),
+]
+
+fn compare_deep_judgments(edit rng: random.Rng, effort: Int) {
+  for (columns, rows, max_plies, games) in judged_settings {
+    var tally = Tally {}
+    for kind in GoalKind.all {
+      for _ in 0..games * effort {
+        positions = drawn.random_play(edit rng, columns, rows, kind)
+        game = rng.choice(positions.last_items(max_plies + 1)) else continue
+        tally.compare_judgment(game, max_plies, plain_verdicts(game, max_plies))
+      }
+    }
+
+    tally.report("Judged moves, {columns} by {rows}", [Int(max_plies) - 1, Int(max_plies)], 3)
+  }
+}
+
 // This much effort compares every position of the solved games.
 const max_effort = 20
 
@@ -168,4 +240,7 @@ fn main() {
   var rng = random.new(1)
   compare_deep_searches(edit rng, effort)
   for kind in [GoalKind.road, :captures] { compare_even_wins(edit rng, kind, effort) }
+
+  compare_solutions(effort)
+  compare_deep_judgments(edit rng, effort)
 }
