@@ -1,0 +1,131 @@
+// Judging and solving at sizes that need an optimized build. test/large.sh builds and runs this.
+import random
+import towers { Answer, Board, Game, Goal, Move, Overflow, Rules, Solution, TooManyPositions }
+import /tests/audit/drawn { GoalKind }
+
+fn square_rules(
+  side: towers.Side,
+  pieces: u32,
+  carry_limit: towers.CarryLimit,
+  height_limit: towers.HeightLimit,
+  overflow: Overflow,
+  goal: Goal,
+) -> Rules {
+  Rules { board: Board.rectangle(side, side), pieces, carry_limit, height_limit, overflow, goal }
+}
+
+fn check(found: Str, expected: Str) {
+  Console.print(found)
+  if found != expected { panic("that should have been: {expected}") }
+}
+
+fn totals(solution: Solution) -> Text {
+  wins = "{solution.win_count(:white)} white, {solution.win_count(:black)} black"
+  "{solution.position_count()} positions: {wins}, {solution.draw_count()} draws"
+}
+
+fn verdicts(answer: Answer) -> Text { answer.moves.map(each => "{each.verdict}").join(", ") }
+
+fn solve_captures() {
+  var game = Game.new(square_rules(3, 3, 2, 2, :captured, :captures(2)))
+  solution = game.solve(1_000_000)
+  check(totals(solution), "174352 positions: 86201 white, 86203 black, 1948 draws")
+
+  edge_row = "loss in 22, draw, loss in 22"
+  check(verdicts(solution.answer(game)), "{edge_row}, draw, win in 27, draw, {edge_row}")
+
+  _ = game.make(Move.place(towers.square_at(1, 1)))
+  check("{game.turn}: {solution.answer(game).verdict}", "black: loss in 26")
+}
+
+// This takes about four seconds, and the rest of the time is for a slow or busy machine.
+const slowest_solution = 30s
+
+fn solve_roads() {
+  game = Game.new(square_rules(3, 4, 2, 2, :returned, :road))
+  start = Clock.monotonic()
+  solution = game.solve(924_506)
+  if Clock.monotonic() - start > slowest_solution { panic("solving took too long") }
+
+  check(totals(solution), "924506 positions: 405313 white, 405313 black, 113880 draws")
+  check(verdicts(solution.answer(game)), List.filled(9, "draw").join(", "))
+
+  _ = game.solve(924_505) catch TooManyPositions { limit: 924_505 } { return }
+  panic("solving went over its limit")
+}
+
+// Too long for 16 bits, and for a solver that goes over every position for each ply.
+fn solve_a_long_win() {
+  rules = Rules {
+    ..square_rules(1, 50_000, 1, 1, :captured, :last_move),
+    board: Board.rectangle(2, 1),
+  }
+
+  game = Game.new(rules)
+  check(verdicts(game.solve(1_000_000).answer(game)), "win in 100001, win in 100001")
+}
+
+// The best of a few runs, which a busy machine seldom spoils.
+fn time_of(work: fn()) -> Duration {
+  var best = 24h
+  for _ in 0..3 {
+    start = Clock.monotonic()
+    work()
+    best = min(best, Clock.monotonic() - start)
+  }
+
+  best
+}
+
+fn judge_five_plies(edit rng: random.Rng) {
+  var game = Game.new(square_rules(5, 21, 5, 5, :returned, :road)), slowest = 0s
+  for _ in 0..100 {
+    slowest = max(slowest, time_of(() => { _ = game.judge(5) }))
+    undo = game.make(game.moves().get(rng.below(game.move_count())) else panic("it was counted"))
+    if game.winner() is not none { game.unmake(undo) }
+  }
+
+  Console.print("Five plies of a 5 by 5 road game: at most {slowest.ms()} ms")
+  if slowest > 1s { panic("judging took too long") }
+}
+
+// The largest board, with a tower of 63 on every square. The tops are like a chessboard's colors.
+fn tallest_game(goal: Goal) -> Game {
+  (white, black) = ("{"wb".repeat(31)}w ", "{"bw".repeat(31)}b ")
+  two_rows = "{(white + black).repeat(4)}\n{(black + white).repeat(4)}\n"
+  Game.set_up(square_rules(8, 64 * 63, 8, 63, :captured, goal), two_rows.repeat(4))
+}
+
+const timed_steps = 1_000_000
+
+// How many times as long a step may take in one game as in another.
+const widest_ratio = 40
+
+fn time_steps(edit rng: random.Rng) {
+  var games = [Goal.last_move, :road, :captures(9), :captures(1000)].map(tallest_game)
+  for side in [2, 3, 5, 8] {
+    for kind in GoalKind.all {
+      for _ in 0..4 {
+        games.push(rng.choice(drawn.random_play(edit rng, side, side, kind)) else continue)
+      }
+    }
+  }
+
+  times = games
+    .filter(game => game.judge(255, timed_steps).depth < 255)
+    .map(game => time_of(() => { _ = game.judge(255, timed_steps) }))
+    .sorted()
+  [quickest, .., slowest] = times else panic("few of these games end so soon")
+  Console.print("A million steps, in {times.size} games: {quickest.ms()} to {slowest.ms()} ms")
+  if slowest > quickest * widest_ratio { panic("the steps aren't in proportion to the time") }
+}
+
+fn main() {
+  solve_captures()
+  solve_roads()
+  solve_a_long_win()
+
+  var rng = random.new(1)
+  judge_five_plies(edit rng)
+  time_steps(edit rng)
+}
