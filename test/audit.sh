@@ -2,4 +2,4 @@
 # Compares the search with other ways of finding wins. slow/audit.sh does 20 times as much.
 set -e
 stet build tests/audit/main.stet -o tmp/audit
-tmp/audit 1
+tmp/audit wins 1

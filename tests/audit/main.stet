@@ -1,5 +1,5 @@
 // Compares searching, judging and solving with answers that are found another way, deeper and on
-// larger boards than an unoptimized test can manage. test/audit.sh builds and runs it.
+// larger boards than an unoptimized test can manage. test/audit.sh and test/verdicts.sh run it.
 import random
 import towers { Board, ForcedWin, Game, Goal, MoveVerdict, Overflow, Rules, Verdict }
 import /tests/plain_judge { plain_verdicts }
@@ -203,7 +203,8 @@ fn compare_solutions(effort: Int) {
   tally.report("Judged moves of solved games", [1, 2, 3, 4, 5, 6, 7, 8, 9], 200)
 }
 
-const judged_one_in = 4
+// Even at the greatest effort, judging every position this deep would take an hour.
+const judged_one_in = 16
 
 // These are like `deep_settings`, for the plain judge.
 const judged_settings = [
@@ -233,14 +234,18 @@ fn compare_deep_judgments(edit rng: random.Rng, effort: Int) {
 const max_effort = 20
 
 fn main() {
-  [argument] = Env.args() else panic("give an effort from 1 to {max_effort}")
+  [subject, argument] =
+    Env.args() else panic("give wins or verdicts, and an effort up to {max_effort}")
   effort = argument.to_int() else panic("that isn't a number")
-  compare_solved_games(effort)
-
   var rng = random.new(1)
-  compare_deep_searches(edit rng, effort)
-  for kind in [GoalKind.road, :captures] { compare_even_wins(edit rng, kind, effort) }
-
-  compare_solutions(effort)
-  compare_deep_judgments(edit rng, effort)
+  if subject == "wins" {
+    compare_solved_games(effort)
+    compare_deep_searches(edit rng, effort)
+    for kind in [GoalKind.road, :captures] { compare_even_wins(edit rng, kind, effort) }
+  } else if subject == "verdicts" {
+    compare_solutions(effort)
+    compare_deep_judgments(edit rng, effort)
+  } else {
+    panic("the audit is of wins or verdicts")
+  }
 }
