@@ -42,11 +42,15 @@ pub fn KeySet.new() -> KeySet { KeySet { keys: KeyList(), slots: List.filled(16,
 pub inline fn KeySet.count(self) -> Size { @keys.count() }
 
 pub fn KeySet.find(self, key: [u8]) -> Number? {
+  claim if result is some(number) { @keys.key(number) == key }
+
   @first_candidate(hash_of(key), number => @keys.key(number) == key)
 }
 
 // Adds a key that isn't in the set, and returns its number.
 pub fn KeySet.add(edit self, key: [u8]) -> Number {
+  claim result == (old self).count() and @count() == result + 1
+
   number = Number.of(@count()) else panic("there are more keys than 32 bits can number")
   @keys.push((edit bytes) => bytes.extend(key))
   if 2 * @count() <= @slots.size {

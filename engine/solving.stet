@@ -29,6 +29,8 @@ pub type Solution {
 // Gives a verdict to every position that legal moves can reach, counting this one and those where
 // the game is over. It fails if there are more than `max_positions`.
 pub fn Game.solve(self, max_positions: Limit) -> Solution fails TooManyPositions {
+  claim if succeeds { result.position_count() <= max_positions }
+
   var game = copy self
   (positions, arrival_counts) = game.explore(max_positions)
   verdicts = game.work_back(positions, game.arrivals(positions, arrival_counts))
@@ -51,6 +53,8 @@ pub fn Solution.draw_count(self) -> Int { @position_count() - @wins.sum() }
 
 // Looks up the verdicts for a position, however it was played to or set up.
 pub fn Solution.answer(self, game: Game) -> Answer fails NotCovered {
+  claim if game.rules != @rules { fails }
+
   if game.rules != @rules { fail NotCovered.other_rules }
   if @verdict_on(game) is none { fail NotCovered.other_position }
 
@@ -74,14 +78,20 @@ fn Solution.verdict_on(self, game: Game) -> Verdict? {
 // Returns the positions that play can reach from here, and how many moves lead to each. This and
 // the next two use the game to stand for one position after another.
 fn Game.explore(edit self, max_positions: Limit) -> (KeySet, List<Int>) {
+  claim if succeeds { result.0.count() <= max_positions }
+
   var positions = KeySet(), start = List<u8>(), next = KeyList(), number = 0
   @write_key(edit start)
   _ = hold(edit positions, start, max_positions)
 
   var arrival_counts: List<Int> = [0]
   while number < positions.count() {
+    invariant positions.count() <= max_positions
+
     @list_next(positions, number, edit next)
     for at in 0..next.count() {
+      invariant positions.count() <= max_positions
+
       to = hold(edit positions, next.key(at), max_positions)
       if to == arrival_counts.size { arrival_counts.push(0) }
       arrival_counts[to] += 1
@@ -95,6 +105,9 @@ fn Game.explore(edit self, max_positions: Limit) -> (KeySet, List<Int>) {
 
 // Returns a position's number, and adds it if it's new.
 fn hold(edit positions: KeySet, key: [u8], max_positions: Limit) -> Number {
+  proved require positions.count() <= max_positions
+  claim positions.count() <= max_positions
+
   if positions.find(key) is some(number) { return number }
   if positions.count() >= max_positions { fail TooManyPositions { limit: max_positions } }
   positions.add(key)

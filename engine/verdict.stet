@@ -56,16 +56,55 @@ internal fn Verdict.a_ply_earlier(self) -> Verdict {
 
 // Gives a position the verdict of its best move, which is the first listed among equals.
 pub fn answer_of(turn: Player, winner: Player?, take moves: List<MoveVerdict>) -> Answer {
+  claim result.turn == turn and result.moves == old moves
+  claim if winner is some(player) {
+    result.winner() == player and result.best is none and (result.verdict is :win(0) | :loss(0))
+  }
+
+  claim if winner is none {
+    any at in 0..result.moves.size { result.has_best_at(at) }
+  }
+
   if winner is some(player) {
     return Answer { turn, verdict: at_end(turn, player), best: none, moves }
   }
 
-  var best = moves.first() else panic("a game that isn't over has a move")
-  for each in moves {
-    if each.verdict.is_better_than(best.verdict) { best = each }
+  best = moves[first_best(moves)]
+  Answer { turn, verdict: best.verdict, best: best.move, moves }
+}
+
+fn first_best(moves: [MoveVerdict]) -> Int {
+  require moves.size > 0
+  claim is_first_best(moves, result)
+
+  var best = 0
+  for at in 1..moves.size {
+    invariant is_first_best(moves[..at], best)
+
+    if moves[at].verdict.is_better_than(moves[best].verdict) { best = at }
   }
 
-  Answer { turn, verdict: best.verdict, best: best.move, moves }
+  best
+}
+
+pub spec fn Answer.has_best_at(self, at: Int) -> Bool {
+  is_first_best(@moves, at) and @best == @moves[at].move and @verdict == @moves[at].verdict
+}
+
+// No move is worth more than this one, and each that's listed before it is worth less.
+spec fn is_first_best(moves: [MoveVerdict], best: Int) -> Bool {
+  0 <= best < moves.size and every at, each in moves {
+    worth(each.verdict) + Int(at < best) <= worth(moves[best].verdict)
+  }
+}
+
+// Any win is worth more than 0 and any loss less, since the plies fit in an Int.
+spec fn worth(verdict: Verdict) -> Int {
+  match verdict {
+    :win(plies) => Int.max_value() + 1 - plies
+    :draw | :open => 0
+    :loss(plies) => plies - Int.max_value() - 1
+  }
 }
 
 fn Verdict.is_better_than(self, other: Verdict) -> Bool {

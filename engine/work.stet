@@ -24,6 +24,9 @@ pub data Budget { left: Limit }
 
 pub Budget is Work {
   inline fn spend(edit self, steps: Size) {
+    claim fails == (steps > old @left)
+    claim @left == old @left - (if succeeds { steps } else { 0 })
+
     if steps > @left { fail OutOfSteps {} }
     @left -= steps
   }
