@@ -4,6 +4,7 @@ part solving, soon, soundness, threats
 part proofs/batching
 part proofs/completeness
 part proofs/gains
+part proofs/keying
 part proofs/making
 part proofs/threatening
 part proofs/unmaking

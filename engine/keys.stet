@@ -7,12 +7,18 @@ import leb128
 // Appends the turn, the hands, the captives and then the word of each tower on the board. They're
 // varints, so a tower of up to six pieces takes one byte, whatever the height limit is.
 fn Game.write_key(self, edit out: List<u8>) {
+  claim out == old out + @key()
+
   leb128.put(edit out, u64(Int(@turn)))
   for count in @hands { leb128.put(edit out, count) }
   for count in @captives { leb128.put(edit out, count) }
 
   var squares = @rules.board.squares
-  while board.pop_square(edit squares) is some(square) { leb128.put(edit out, @tower(square).word) }
+  while board.pop_square(edit squares) is some(square) {
+    invariant out + towers_key(@towers, squares) == old out + @key()
+
+    leb128.put(edit out, @tower(square).word)
+  }
 }
 
 // Changes to the position that wrote this key, which had the same rules.
