@@ -42,6 +42,7 @@ fn Game.settle(self, edit moves: [MoveVerdict], max_plies: u8, edit budget: Budg
   for plies in 1..=max_plies {
     invariant are_within(moves, plies - 1)
 
+    if moves.all(each => each.verdict is not :open) { break }
     with Work = edit budget {
       game.deepen(edit moves, plies, edit killers) catch _ {
         reopen(edit moves, plies)

@@ -8,6 +8,12 @@ test "a search can go to its full depth in a game that never ends" {
   expect Game.set_up(rules, "w . # b .").forced_win(255) is none
 }
 
+test "judging can go to its full depth in a game that never ends" {
+  rules = Rules { ..row_rules(5), board: Board.parse(". . # . ."), pieces: 1 }
+  judgment = Game.set_up(rules, "w . # b .").judge(255)
+  expect judgment.depth == 255 and judgment.answer.verdict == :open
+}
+
 test "pieces return to the largest hand" {
   rules = Rules { ..row_rules(2), pieces: 0xffff_ffff, height_limit: 1, overflow: :returned }
   var game = Game.set_up(rules, "w b")
