@@ -1,6 +1,6 @@
 # towers
 
-An engine for two-player games of splitting and spreading stacks, in which buried pieces matter as much as the tops. You choose the board and the limits. It lists the legal moves, makes and unmakes them without allocating, and finds short forced wins.
+An engine for two-player games of splitting and spreading stacks, in which buried pieces matter as much as the tops. You choose the board and the limits. It lists the legal moves, makes and unmakes them without allocating, and finds short forced wins. It also judges every move of a position, and solves small games outright.
 
 Add it to a Stet program with `stet add DIR games/towers`, where DIR is this folder.
 
@@ -66,10 +66,76 @@ Moves are written as in Tak, with a1 at the bottom left. `c3` is a placement, an
 | `winner()` | The winner, or none while the game goes on |
 | `forced_win(max_plies)` | The first move and the length of a quickest forced win for the player to move. A ply is one move by either player |
 | `winning_line(max_plies)` | That win played out against the longest defense, as a List |
+| `judge(max_plies, max_steps)` | A verdict on every move, to that depth. `max_steps` limits the work, and can be left out |
+| `solve(max_positions)` | A Solution, with the verdicts for every position that play can reach |
 | `tower(square)` | A Tower, with `height()`, `top()`, `piece(depth)`, `count(player)` and its raw `word` |
 | `tops(player)`, `empty_squares()` | Bitboards, in which a square is bit `8 * row + column` |
 | `turn`, `on_board(player)`, `in_hand(player)`, `captured(player)` | Who moves next, and where a player's own pieces are |
 | `diagram()`, `is_same_position(other)` | Draws the board as `set_up` reads it, or compares two games |
+
+## Judging and solving
+
+```stet
+import games/towers { Board, Game, Rules }
+
+fn main() {
+  rules = Rules {
+    board: Board.rectangle(3, 3),
+    pieces: 4,
+    carry_limit: 2,
+    height_limit: 2,
+    overflow: :captured,
+    goal: :road,
+  }
+
+  // Does this puzzle have one solution, and which moves lose?
+  puzzle = Game.set_up(rules, "b bw wb\n. . .\n. . w", captured: [1, 1])
+  judgment = puzzle.judge(4, max_steps: 1_000_000)
+  Console.print("To depth {judgment.depth}, it's a {judgment.answer.verdict}")  // 4, win in 3
+  for each in judgment.answer.moves {
+    // b3-: loss in 1, then 2b3-11: loss in 2, then 2b3<: win in 3
+    if each.verdict is not :open { Console.print("{each.move}: {each.verdict}") }
+  }
+
+  // Is this variant won, lost or endless?
+  var game = Game.new(Rules { ..rules, pieces: 3, goal: :captures(2) })
+  solution = game.solve(1_000_000)
+  Console.print("{solution.draw_count()} of {solution.position_count()} draw")  // 1948 of 174352
+
+  opening = solution.answer(game)
+  if opening.best is some(move) {
+    Console.print("{move}: {opening.verdict}")  // b2: win in 27
+    _ = game.make(move)
+    Console.print("{game.turn}: {solution.answer(game).verdict}")  // black: loss in 26
+  }
+}
+```
+
+Both give an Answer, whose verdicts are for the player to move. A Verdict is `:win(plies)`, `:loss(plies)`, `:draw` or `:open`. The plies count the move itself, with the winner hurrying and the loser holding out, so a move that loses at once is a loss in 1.
+
+| An Answer's | What it is |
+|-|-|
+| `moves` | Each legal `move` with its `verdict`, in the order of `moves()` |
+| `best` | The quickest win, or else a draw or an open move, or else the longest loss. Among equals it's the first listed |
+| `verdict` | The best move's verdict. A game that's over is a win or a loss in 0, with no moves and no `best` |
+| `winner()`, `turn` | The player who has won or can force a win, if any, and the player to move |
+
+**Judging** works on any game, to a depth of up to 255. It finds every win and loss within the depth, and leaves the other moves open, never drawn. It goes one ply deeper at a time. If the steps run out, the Judgment's `answer` is exactly that of the last `depth` to finish, and at depth 0 every move is open. Its `steps` says how many it used.
+
+A **step** is one of these, at any position in the search:
+
+- Looking over one tower, for the spreads that it has.
+- Considering one move, which a quick test often rules out.
+- Making one move, and later unmaking it.
+
+No clock is read, so a request always gets the same answer and steps, and more steps never give a smaller depth. Listing the answer's own moves is free.
+
+**Solving** covers every position that legal moves can reach, including the first and those where the game is over. Positions differ if any piece, a hand, a count of captures or the turn does, and mirror images count separately. If there are more than `max_positions`, it fails with TooManyPositions. Nothing is open, and a win may have any length. A draw means that neither player can force a win, however long play lasts. It's only a verdict, and doesn't end the game.
+
+| A Solution's call | What it does |
+|-|-|
+| `answer(game)` | Looks up a position, whether it was played to or set up. It fails with NotCovered's `:other_rules` or `:other_position` |
+| `position_count()`, `win_count(player)`, `draw_count()` | Counts all the positions, those that a player wins, and those that draw |
 
 ## Speed
 
@@ -88,7 +154,17 @@ These are from bench/main.stet and bench/trial.stet, on one core of a recent x86
 
 `make` doesn't look for a road. That's left until you ask for the winner or the moves, or make another move.
 
-A search's time grows exponentially with its depth, even in a tiny game, and it has no time limit of its own. `winning_line` takes little longer than `forced_win`, and test/pace.sh checks that.
+A search's time grows exponentially with its depth, even in a tiny game, and `forced_win` can't be stopped. Use `judge` where that matters. `winning_line` takes little longer than `forced_win`, and test/pace.sh checks that.
+
+These are from a machine that's about half as fast, and test/large.sh checks the times loosely:
+
+| Work | Speed |
+|-|-|
+| A step of judging, 2 by 2 to 8 by 8 | Usually 15 to 45 ns, and between 5 and 75 in every game tried |
+| Judging 5 plies, in a 5 by 5 road game | Usually 2 to 10 ms, and 0.3 s for the slowest of 8,000 positions |
+| Solving a 3 by 3 game of 924,506 positions and 10 million moves | 4 s and 103 MB |
+
+Solving's memory follows the positions that it meets, and not its limit. It takes about 70 bytes for each on 3 by 3, and up to 700 on 8 by 8 with every tower 63 high. Once they've all been found, it also needs 4 bytes for each of their moves, until it returns. Its time follows the moves too. Positions are numbered in 32 bits, so it would panic at about 4.3 billion of them.
 
 ## What's proved
 
@@ -101,7 +177,11 @@ These hold on every board and under all rules, for a game that starts from `Game
 - **Legal moves.** `make` and `refusal` accept just the legal moves, and a refused move changes nothing. Which reason they give is only tested.
 - **The winner.** `winner()` is right, and a game has no moves once a goal is reached. A road is found just where a chain of a player's tops joins opposite sides, so no quick test or remembered answer can hide one.
 - **One of the search's shortcuts.** Where no move makes a road at once, the test for whether a move might threaten one passes every move after which its player could make one. How the search uses that test is only tested.
-- `moves`, `move_count`, `make`, `unmake`, `winner` and `forced_win` never allocate. That's checked in this package's own native builds, and not again in your program.
+- **The best move.** Given the moves' verdicts, an answer names the best, first among equals, and has its verdict.
+- **Judging's limits.** It reports no greater depth and no more steps than it was allowed, and a step past the limit is refused. No move is called a draw, or a win or a loss beyond the depth that's reported. That the search asks for all its steps is only tested.
+- **Solving's limit.** A solution has no more positions than its limit, and none is added past it on the way. A game with other rules is refused.
+- **Positions are told apart.** Under the same rules, two positions have the same key just if they're the same position, and the table only finds a key whose every byte matches. That it finds each key that was added, and that a key loads back, is only tested.
+- `moves`, `move_count`, `make`, `unmake`, `winner` and `forced_win` never allocate, and nor does `judge`'s search, once the list for its answer is made. That's checked in this package's own native builds, and not again in your program.
 
 Those are about calls that return. A loop over the moves is also proved never to panic, and so are `make` and `unmake`, except in the code that handles overflow. That every call ends isn't proved.
 
@@ -111,6 +191,10 @@ Those are about calls that return. A loop over the moves is also proved never to
   - `stet test` compares it with trying every move, on random boards, limits and positions.
   - test/audit.sh compares it to 9 plies with fourteen small games that are solved outright, which have about 4,000 wins of an even length. It also compares it with a plain search, to 9 plies on 3 by 3, 7 on 5 by 5 and 5 on 8 by 8. slow/audit.sh does 20 times as much. Wins of four or more plies with an even length are rare in road games. It tries about 280, nearly all on boards of four or five squares.
   - A move that it skips as no win in three plies leaves the defender a safe reply, and one that it skips as no answer to a threat does lose.
+- **The verdicts.** That they're right, to the ply, and that judging, solving and the forced win agree:
+  - `stet test` compares judging with trying every move and with `forced_win`, and solving with a plain solver, on random games. It also stops judging at each step of two searches, and at random steps of others.
+  - test/verdicts.sh compares every verdict of the fourteen small games with the plain solver's, and judges a sample of their positions to 9 plies. It also compares judging with trying every move, to 7 plies on 3 by 3, 5 on 5 by 5 and 3 on 8 by 8. slow/audit.sh does more.
+  - test/large.sh solves games of up to 924,506 positions, and one with a win in 100,001. It checks that a step takes roughly as long on any board.
 - **Reading and writing.** That `Board.parse`, `Game.set_up`, `Move.spread` and `Move.parse` build the board, position or move that they were given, and that diagrams and names read back.
 - **The rules as a whole.** The proofs could share a misreading of the rules, so random games are also compared with a plain model that keeps lists of pieces.
 

@@ -29,12 +29,18 @@ fn describe(game: Game, move: Move, depth: Int) {
   Console.print("{game.tops(game.turn)} {stack.count(game.turn)} {stack.piece(depth) is none}")
 }
 
+fn ask(game: Game, max_plies: u8, limit: towers.Limit) {
+  Console.print("{game.judge(max_plies, limit).answer.verdict}")
+  Console.print("{game.solve(limit).answer(game).verdict}")
+}
+
 fn main() {
   board = Board.rectangle(3, 3)
   var game = Game.new(Rules { board, pieces: 6, carry_limit: 3, height_limit: 3, overflow: :captured })
   var moves = game.moves()
   pick(edit moves, 1)
   describe(game, Move.place(0), 0)
+  ask(game, 3, 1000)
   undo = make(edit game, Move.place(0))
   unmake(edit game, undo)
 }
