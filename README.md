@@ -164,7 +164,7 @@ These are from a machine that's about half as fast, and test/large.sh checks the
 | Judging 5 plies, in a 5 by 5 road game | Usually 2 to 10 ms, and 0.3 s for the slowest of 8,000 positions |
 | Solving a 3 by 3 game of 924,506 positions and 10 million moves | 4 s and 103 MB |
 
-Solving's memory follows the positions that it meets, and not its limit. It takes about 70 bytes for each on 3 by 3, and up to 700 on 8 by 8 with every tower 63 high. Once they've all been found, it also needs 4 bytes for each of their moves, until it returns. Its time follows the moves too. Positions are numbered in 32 bits, so it would panic at about 4.3 billion of them.
+Solving's memory follows the positions that it meets, and not its limit. It takes about 70 bytes for each on 3 by 3, and up to 700 on 8 by 8 with every tower 63 high. Once they've all been found, it also needs 4 bytes for each of their moves, until it returns. Its time follows the moves too, so a game with many to a position costs more: 832,244 positions with a tower of 63 on a 3 by 3 board with holes took 8 s and 184 MB. Positions are numbered in 32 bits, so it would panic at about 4.3 billion of them.
 
 ## What's proved
 

@@ -15,6 +15,7 @@ fn Game.write_key(self, edit out: List<u8>) {
 
   var squares = @rules.board.squares
   while board.pop_square(edit squares) is some(square) {
+    // The towers that are left are the rest of the key.
     invariant out + towers_key(@towers, squares) == old out + @key()
 
     leb128.put(edit out, @tower(square).word)

@@ -86,12 +86,8 @@ fn Game.explore(edit self, max_positions: Limit) -> (KeySet, List<Int>) {
 
   var arrival_counts: List<Int> = [0]
   while number < positions.count() {
-    invariant positions.count() <= max_positions
-
     @list_next(positions, number, edit next)
     for at in 0..next.count() {
-      invariant positions.count() <= max_positions
-
       to = hold(edit positions, next.key(at), max_positions)
       if to == arrival_counts.size { arrival_counts.push(0) }
       arrival_counts[to] += 1

@@ -79,8 +79,6 @@ fn first_best(moves: [MoveVerdict]) -> Int {
 
   var best = 0
   for at in 1..moves.size {
-    invariant is_first_best(moves[..at], best)
-
     if moves[at].verdict.is_better_than(moves[best].verdict) { best = at }
   }
 

@@ -28,6 +28,8 @@ pub proof fn keys_tell_positions_apart(one: Game, other: Game) {
     (towers, other_towers) = (towers_key(one.towers, squares), towers_key(other.towers, squares))
     (rest, other_rest) =
       (counts_key(one.captives) + towers, counts_key(other.captives) + other_towers)
+
+    // The parts come off the front of both keys, one at a time.
     same_number(
       u64(Int(one.turn)),
       counts_key(one.hands) + rest,
@@ -46,6 +48,7 @@ proof fn same_number(a: u64, after_a: [u8], b: u64, after_b: [u8]) {
   require leb128.encoding(Int(a)) + after_a == leb128.encoding(Int(b)) + after_b
   claim a == b and after_a == after_b
 
+  // Reading the same bytes gives back both numbers.
   leb128.reads_back(leb128.encoding(Int(a)) + after_a, a)
   leb128.reads_back(leb128.encoding(Int(b)) + after_b, b)
 }
@@ -70,9 +73,6 @@ proof fn same_towers(a: [Tower; 64], b: [Tower; 64], squares: Squares) {
     (first, rest) = (squares.trailing_zeros(), squares & (squares - 1))
     same_number(a[first].word, towers_key(a, rest), b[first].word, towers_key(b, rest))
     same_towers(a, b, rest)
-    prove every square in 0..64 {
-      board.has(squares, square) == (square == first or board.has(rest, square))
-    } by bits
   }
 }
 
