@@ -178,7 +178,7 @@ These hold on every board and under all rules, for a game that starts from `Game
 - **The winner.** `winner()` is right, and a game has no moves once a goal is reached. A road is found just where a chain of a player's tops joins opposite sides, so no quick test or remembered answer can hide one.
 - **One of the search's shortcuts.** Where no move makes a road at once, the test for whether a move might threaten one passes every move after which its player could make one. How the search uses that test is only tested.
 - **The best move.** Given the moves' verdicts, an answer names the best, first among equals, and has its verdict.
-- **Judging's limits.** It reports no greater depth and no more steps than it was allowed, and a step past the limit is refused. No move is called a draw, or a win or a loss beyond the depth that's reported. That the search asks for all its steps is only tested.
+- **Judging's limits.** It reports no greater depth and no more steps than it was allowed. No move is called a draw, or a win or a loss beyond the depth that's reported. That it counts all its work, and stops at the limit, is only tested.
 - **Solving's limit.** A solution has no more positions than its limit, and none is added past it on the way. A game with other rules is refused.
 - **Positions are told apart.** Under the same rules, two positions have the same key just if they're the same position, and the table only finds a key whose every byte matches. That it finds each key that was added, and that a key loads back, is only tested.
 - `moves`, `move_count`, `make`, `unmake`, `winner` and `forced_win` never allocate, and nor does `judge`'s search, once the list for its answer is made. That's checked in this package's own native builds, and not again in your program.

@@ -10,6 +10,7 @@ pub data Judgment { answer: Answer, depth: u8, steps: Int }
 pub fn Game.judge(self, max_plies: u8, max_steps: Limit = Int.max_value()) -> Judgment {
   claim result.depth <= max_plies and result.steps <= max_steps
   claim are_within(result.answer.moves, result.depth)
+  claim if @winner() is none { result.answer.has_best() }
 
   var moves = List<MoveVerdict>(), budget = Budget { left: max_steps }
   moves.reserve(@move_count())

@@ -54,6 +54,7 @@ pub fn Solution.draw_count(self) -> Int { @position_count() - @wins.sum() }
 // Looks up the verdicts for a position, however it was played to or set up.
 pub fn Solution.answer(self, game: Game) -> Answer fails NotCovered {
   claim if game.rules != @rules { fails }
+  claim if succeeds and game.winner() is none { result.has_best() }
 
   if game.rules != @rules { fail NotCovered.other_rules }
   if @verdict_on(game) is none { fail NotCovered.other_position }

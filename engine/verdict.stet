@@ -61,9 +61,7 @@ pub fn answer_of(turn: Player, winner: Player?, take moves: List<MoveVerdict>) -
     result.winner() == player and result.best is none and (result.verdict is :win(0) | :loss(0))
   }
 
-  claim if winner is none {
-    any at in 0..result.moves.size { result.has_best_at(at) }
-  }
+  claim if winner is none { result.has_best() }
 
   if winner is some(player) {
     return Answer { turn, verdict: at_end(turn, player), best: none, moves }
@@ -85,8 +83,10 @@ fn first_best(moves: [MoveVerdict]) -> Int {
   best
 }
 
-pub spec fn Answer.has_best_at(self, at: Int) -> Bool {
-  is_first_best(@moves, at) and @best == @moves[at].move and @verdict == @moves[at].verdict
+pub spec fn Answer.has_best(self) -> Bool {
+  any at in 0..@moves.size {
+    is_first_best(@moves, at) and @best == @moves[at].move and @verdict == @moves[at].verdict
+  }
 }
 
 // No move is worth more than this one, and each that's listed before it is worth less.
