@@ -1,7 +1,7 @@
 # Notes
 
 ## Open questions
-None. The owner has settled the seven that were here, and their answers are among the rules below.
+- **Which mirror images count once on a board with holes?** The ticket on mirror images flips the towers and doesn't mention holes. Where a flip would move a hole, the flipped position can have other moves and another verdict, even if every tower lands on a square, so counting the two as one would break rule 9. For now, only the flips and turns that take every hole to a hole are used. A position that's flipped in any other way counts separately, and is refused unless it's covered in its own right. On a board that no flip fits, the option changes nothing.
 
 ## Rules that must always hold
 1. Each player's pieces on the board, in hand and captured add up to the starting number.
@@ -12,10 +12,11 @@ None. The owner has settled the seven that were here, and their answers are amon
 6. A forced win holds against every defense, and none within the depth asked for is missed.
 7. Listing, making and undoing moves, and searching for a win, never allocate.
 8. A game is over just when a goal has been reached or the player to move has no move.
-9. No verdict is wrong, even by a ply or by a rare chance, and two different positions are never taken for one.
+9. No verdict is wrong, even by a ply or by a rare chance, and two different positions are never taken for one, except for mirror images where the designer has asked for that.
 10. Judging, solving and the forced win agree wherever they overlap, and leave the designer's game as it was.
-11. Judging never takes more steps than its limit, and solving never holds more positions than its limit.
+11. Judging never takes more steps than its limit, and solving never holds more positions than its limit. It succeeds just when their count is within the limit, with mirror images as one if that's asked for.
 12. Judging allocates nothing but room for its answer, and a request always gets the same answer and steps.
+13. Counting mirror images once changes no answer. It's about the position as it was given, with that position's own moves in their usual order.
 
 ## Other rules
 - There are two players. No game ends in a draw, which is only a verdict, and a position may repeat.
@@ -36,3 +37,4 @@ None. The owner has settled the seven that were here, and their answers are amon
 - The steps that judging reports include those of a depth that it didn't finish. A limit of just the steps that a depth needs finishes that depth.
 - A limit of 0 positions always fails, since the position that's given counts.
 - Rules are other rules if any of their fields differs, even one that makes no difference to play from that position.
+- Flips and turns are of the board's whole rectangle, even if a side is all holes. So `. . #` has no flip from left to right.
