@@ -12,6 +12,7 @@ part proofs/unmaking
 import ./board { Board, Direction, Ray, Reaches, Square, Squares }
 import ./drops { DropMask, Lift, block_size }
 import ./key_set { KeyList, KeySet, Number }
+import ./mirror { Mirror }
 import ./move { Move, drops_are_left, drops_go_on, ray_advances, with_mask }
 import ./road { is_part }
 import ./rules { CarryLimit, Rules }

@@ -1,4 +1,5 @@
 import random
+import /tests/plain_mirrors { plain_images }
 import /tests/variants { played_game, random_game }
 import ./board { Board }
 
@@ -218,7 +219,7 @@ test "a defender who is sure of a safe move can place a piece, whatever is playe
 
 fn Game.reloaded_from(self, other: Game) -> Game {
   var key = List<u8>(), loaded = copy other
-  @write_key(edit key)
+  @write_key([], edit key)
   loaded.load_key(key)
   loaded
 }
@@ -242,4 +243,23 @@ test "a key holds the largest counts and the tallest towers" {
   diagram = "# {"b".repeat(63)} {"w".repeat(63)}\n. . ."
   game = Game.set_up(rules, diagram, :black, captured: [0, 0xffff_0000])
   expect game.reloaded_from(Game.new(rules)).is_same_position(game)
+}
+
+fn Game.shared_key(self) -> List<u8> {
+  var key = List<u8>()
+  @write_key(mirror.mirrors_of(@rules.board), edit key)
+  key
+}
+
+test "a position's mirror images share a key, which gives back one of them" (seed: u64) {
+  var rng = random.new(seed)
+  side = 1 + rng.below(8)
+  for game in [random_game(edit rng, 8).0, played_game(edit rng, side, side)] {
+    images = plain_images(game)
+    for image in images { expect image.shared_key() == game.shared_key() }
+
+    var loaded = Game.new(game.rules)
+    loaded.load_key(game.shared_key())
+    expect images.any(image => image.is_same_position(loaded))
+  }
 }

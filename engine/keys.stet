@@ -4,10 +4,21 @@ part of game
 
 import leb128
 
-// Appends the turn, the hands, the captives and then the word of each tower on the board. They're
-// varints, so a tower of up to six pieces takes one byte, whatever the height limit is.
-fn Game.write_key(self, edit out: List<u8>) {
-  claim out == old out + @key()
+// Appends the key of whichever comes first, of this position and its images in these mirrors. With
+// all of a board's mirrors, that's the same key for each of the images.
+fn Game.write_key(self, mirrors: [Mirror], edit out: List<u8>) {
+  first = mirror.first_image(@towers, @rules.board, mirrors)
+  if first == :unchanged {
+    @write_key_with(@towers, edit out)
+  } else {
+    @write_key_with(first.image(@towers, @rules.board), edit out)
+  }
+}
+
+// Appends the turn, the hands, the captives and then the word of each of these towers on the board.
+// They're varints, so a tower of up to six pieces takes one byte, whatever the height limit is.
+fn Game.write_key_with(self, towers: [Tower; 64], edit out: List<u8>) {
+  claim out == old out + @key_with(towers)
 
   leb128.put(edit out, u64(Int(@turn)))
   for count in @hands { leb128.put(edit out, count) }
@@ -16,9 +27,9 @@ fn Game.write_key(self, edit out: List<u8>) {
   var squares = @rules.board.squares
   while board.pop_square(edit squares) is some(square) {
     // The towers that are left are the rest of the key.
-    invariant out + towers_key(@towers, squares) == old out + @key()
+    invariant out + towers_key(towers, squares) == old out + @key_with(towers)
 
-    leb128.put(edit out, @tower(square).word)
+    leb128.put(edit out, towers[square].word)
   }
 }
 

@@ -1,5 +1,6 @@
 // The ways to flip or turn a board's towers, which give a position's mirror images.
-import ./board { Board, Square, has, square_at }
+import ./board { Board, Square, has, pop_square, square_at }
+import ./tower { Tower }
 
 // To find where a square's tower comes from, swap its column and its row, and then count each from
 // the far side, as the table says.
@@ -40,4 +41,32 @@ fn Mirror.fits(self, board: Board) -> Bool {
   }
 
   true
+}
+
+pub fn Mirror.image(self, towers: [Tower; 64], board: Board) -> [Tower; 64] {
+  var image = [Tower.empty(); 64], squares = board.squares
+  while pop_square(edit squares) is some(square) { image[square] = towers[@source(board, square)] }
+  image
+}
+
+// Returns the mirror whose image comes first, or `unchanged` if none comes before the towers do.
+pub inline fn first_image(towers: [Tower; 64], board: Board, mirrors: [Mirror]) -> Mirror {
+  var first = Mirror.unchanged
+  for mirror in mirrors {
+    if mirror.comes_before(first, towers, board) { first = mirror }
+  }
+
+  first
+}
+
+// Images are ordered by the first square on which they differ. That's usually found at once, so
+// they aren't built.
+fn Mirror.comes_before(self, other: Mirror, towers: [Tower; 64], board: Board) -> Bool {
+  var squares = board.squares
+  while pop_square(edit squares) is some(square) {
+    (ours, theirs) = (towers[@source(board, square)], towers[other.source(board, square)])
+    if ours != theirs { return ours.word < theirs.word }
+  }
+
+  false
 }

@@ -72,7 +72,7 @@ pub fn Solution.answer(self, game: Game) -> Answer fails NotCovered {
 
 fn Solution.verdict_on(self, game: Game) -> Verdict? {
   var key = List<u8>()
-  game.write_key(edit key)
+  game.write_key([], edit key)
   @verdicts[try @positions.find(key)]
 }
 
@@ -82,7 +82,7 @@ fn Game.explore(edit self, max_positions: Limit) -> (KeySet, List<Int>) {
   claim if succeeds { result.0.count() <= max_positions }
 
   var positions = KeySet(), start = List<u8>(), next = KeyList(), number = 0
-  @write_key(edit start)
+  @write_key([], edit start)
   _ = hold(edit positions, start, max_positions)
 
   var arrival_counts: List<Int> = [0]
@@ -116,7 +116,7 @@ fn Game.list_next(edit self, positions: KeySet, number: Int, edit next: KeyList)
   next.clear()
   for move in @moves() {
     undo = @make_legal(move)
-    next.push((edit bytes) => @write_key(edit bytes))
+    next.push((edit bytes) => @write_key([], edit bytes))
     @unmake(undo)
   }
 

@@ -1,10 +1,12 @@
 // Two different positions never have one key.
 part of game
 
-// What `write_key` appends.
-pub spec fn Game.key(self) -> [u8] {
+// What `write_key` appends if it's given no mirrors.
+pub spec fn Game.key(self) -> [u8] { @key_with(@towers) }
+
+spec fn Game.key_with(self, towers: [Tower; 64]) -> [u8] {
   leb128.encoding(Int(@turn))
-    + (counts_key(@hands) + (counts_key(@captives) + towers_key(@towers, @rules.board.squares)))
+    + (counts_key(@hands) + (counts_key(@captives) + towers_key(towers, @rules.board.squares)))
 }
 
 spec fn counts_key(counts: [u32; 2]) -> [u8] {
