@@ -21,19 +21,23 @@ pub NotCovered is Shown {
 
 pub type Solution {
   pub readonly rules: Rules,
+  mirrors: List<Mirror>,  // Those whose images count once, and so share a key.
   positions: KeySet,
   verdicts: List<Verdict>,  // By the position's number, for its player to move.
   wins: [Int; 2],
 }
 
 // Gives a verdict to every position that legal moves can reach, counting this one and those where
-// the game is over. It fails if there are more than `max_positions`.
-pub fn Game.solve(self, max_positions: Limit) -> Solution fails TooManyPositions {
+// the game is over. It fails if there are more than `max_positions`. With `count_mirrors_once`, a
+// position and its mirror images are one, and the solution covers them all.
+pub fn Game.solve(self, max_positions: Limit, count_mirrors_once: Bool = false) -> Solution
+    fails TooManyPositions {
   claim if succeeds { result.position_count() <= max_positions }
 
   var game = copy self
-  (positions, arrival_counts) = game.explore(max_positions)
-  verdicts = game.work_back(positions, game.arrivals(positions, arrival_counts))
+  mirrors: List<Mirror> = if count_mirrors_once { mirror.mirrors_of(@rules.board) } else { [] }
+  (positions, arrival_counts) = game.explore(mirrors, max_positions)
+  verdicts = game.work_back(positions, game.arrivals(mirrors, positions, arrival_counts))
 
   var wins = [0, 0]
   for number, each in verdicts {
@@ -41,7 +45,7 @@ pub fn Game.solve(self, max_positions: Limit) -> Solution fails TooManyPositions
     if each.winner(game.turn) is some(winner) { wins[Int(winner)] += 1 }
   }
 
-  Solution { rules: @rules, positions, verdicts, wins }
+  Solution { rules: @rules, mirrors, positions, verdicts, wins }
 }
 
 pub fn Solution.position_count(self) -> Int { @positions.count() }
@@ -72,22 +76,22 @@ pub fn Solution.answer(self, game: Game) -> Answer fails NotCovered {
 
 fn Solution.verdict_on(self, game: Game) -> Verdict? {
   var key = List<u8>()
-  game.write_key([], edit key)
+  game.write_key(@mirrors, edit key)
   @verdicts[try @positions.find(key)]
 }
 
 // Returns the positions that play can reach from here, and how many moves lead to each. This and
 // the next two use the game to stand for one position after another.
-fn Game.explore(edit self, max_positions: Limit) -> (KeySet, List<Int>) {
+fn Game.explore(edit self, mirrors: [Mirror], max_positions: Limit) -> (KeySet, List<Int>) {
   claim if succeeds { result.0.count() <= max_positions }
 
   var positions = KeySet(), start = List<u8>(), next = KeyList(), number = 0
-  @write_key([], edit start)
+  @write_key(mirrors, edit start)
   _ = hold(edit positions, start, max_positions)
 
   var arrival_counts: List<Int> = [0]
   while number < positions.count() {
-    @list_next(positions, number, edit next)
+    @list_next(mirrors, positions, number, edit next)
     for at in 0..next.count() {
       to = hold(edit positions, next.key(at), max_positions)
       if to == arrival_counts.size { arrival_counts.push(0) }
@@ -111,12 +115,18 @@ fn hold(edit positions: KeySet, key: [u8], max_positions: Limit) -> Number {
 }
 
 // Lists the key of where each of a position's moves leads, ready to be looked up.
-fn Game.list_next(edit self, positions: KeySet, number: Int, edit next: KeyList) {
+fn Game.list_next(
+  edit self,
+  mirrors: [Mirror],
+  positions: KeySet,
+  number: Int,
+  edit next: KeyList,
+) {
   @load_key(positions.keys.key(number))
   next.clear()
   for move in @moves() {
     undo = @make_legal(move)
-    next.push((edit bytes) => @write_key([], edit bytes))
+    next.push((edit bytes) => @write_key(mirrors, edit bytes))
     @unmake(undo)
   }
 
@@ -124,12 +134,18 @@ fn Game.list_next(edit self, positions: KeySet, number: Int, edit next: KeyList)
 }
 
 // Each move, as the position that it's made in. Those that lead to position n are from bounds[n] to
-// bounds[n + 1].
+// bounds[n + 1]. Moves that lead to images of one position each have an entry, as `work_back`
+// counts them all.
 type Arrivals { origins: List<Number>, bounds: List<Int> }
 
 // Making every move a second time saves keeping them both ways round, which would double the
 // largest list.
-fn Game.arrivals(edit self, positions: KeySet, take counts: List<Int>) -> Arrivals {
+fn Game.arrivals(
+  edit self,
+  mirrors: [Mirror],
+  positions: KeySet,
+  take counts: List<Int>,
+) -> Arrivals {
   // Each bound starts at the end of its run, and comes down as the run is filled.
   var bounds = counts, total = 0, next = KeyList()
   for edit bound in bounds {
@@ -140,7 +156,7 @@ fn Game.arrivals(edit self, positions: KeySet, take counts: List<Int>) -> Arriva
   bounds.push(total)
   var origins = List.filled(total, u32(0))
   for number in 0..positions.count() {
-    @list_next(positions, number, edit next)
+    @list_next(mirrors, positions, number, edit next)
     for at in 0..next.count() {
       edit bound = bounds[positions.find(next.key(at)) else panic("every position was found")]
       bound -= 1

@@ -32,6 +32,7 @@ fn describe(game: Game, move: Move, depth: Int) {
 fn ask(game: Game, max_plies: u8, limit: towers.Limit) {
   Console.print("{game.judge(max_plies, limit).answer.verdict}")
   Console.print("{game.solve(limit).answer(game).verdict}")
+  Console.print("{game.solve(limit, count_mirrors_once: true).answer(game).verdict}")
 }
 
 fn main() {

@@ -1,4 +1,4 @@
-import towers { Answer, Board, Game, Goal, Move, Overflow, Player, Rules, Undo }
+import towers { Answer, Board, Game, Goal, Move, Overflow, Player, Rules, Solution, Undo }
 
 // Rules for a single row of squares, which most examples only change a little.
 pub fn row_rules(columns: towers.Side) -> Rules {
@@ -45,4 +45,14 @@ pub fn settled(answer: Answer) -> List<Text> {
 // The position's verdict and its best move.
 pub fn summary(answer: Answer) -> Text {
   if answer.best is some(move) { "{answer.verdict} by {move}" } else { "{answer.verdict}" }
+}
+
+// The positions in all, those that white wins, those that black wins, and the draws.
+pub fn totals(solution: Solution) -> (Int, Int, Int, Int) {
+  (
+    solution.position_count(),
+    solution.win_count(:white),
+    solution.win_count(:black),
+    solution.draw_count(),
+  )
 }

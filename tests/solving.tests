@@ -1,20 +1,10 @@
 import random
-import towers { Board, Game, Player, Rules, Solution, TooManyPositions }
+import towers { Board, Game, Player, Rules, TooManyPositions }
 import ./audit/solved { solve_fully }
-import ./helpers { play, rules_of, settled, summary }
+import ./helpers { play, rules_of, settled, summary, totals }
 import ./variants { played_game, random_game }
 
 const tiny = rules_of(2, 1, 1, 1, 1, :captured, :last_move)
-
-// The positions in all, those that white wins, those that black wins, and the draws.
-fn totals(solution: Solution) -> (Int, Int, Int, Int) {
-  (
-    solution.position_count(),
-    solution.win_count(:white),
-    solution.win_count(:black),
-    solution.draw_count(),
-  )
-}
 
 test "solving fails if there are more positions than the limit" {
   limit = each(0, 1, 6)

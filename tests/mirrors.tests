@@ -1,0 +1,65 @@
+// Solving with mirror images counted once. The larger examples are in large/main.stet.
+import towers { Board, Game, Rules, TooManyPositions }
+import ./helpers { play, rules_of, settled, summary, totals }
+
+const tiny = rules_of(2, 1, 1, 1, 1, :captured, :last_move)
+
+test "mirror images count once toward the limit, but only if that's asked for" {
+  game = Game.new(tiny)
+  solution = game.solve(4, count_mirrors_once: true)
+  expect totals(solution) == (4, 4, 0, 0)
+  expect settled(solution.answer(game)) == ["a1: win in 3", "b1: win in 3"]
+  expect summary(solution.answer(game)) == "win in 3 by a1"
+
+  limit = each(0, 3)
+  expect game.solve(limit, count_mirrors_once: true) fails TooManyPositions { limit }
+  expect game.solve(4) fails TooManyPositions { limit: 4 }
+  expect game.solve(7, count_mirrors_once: false).position_count() == 7
+}
+
+test "a square board's turns and diagonal flips count once too" {
+  game = Game.new(rules_of(2, 2, 2, 2, 2, :returned, :last_move))
+  solution = game.solve(1000, count_mirrors_once: true)
+  expect totals(solution) == (74, 13, 13, 48)
+  expect settled(solution.answer(game)) == ["a1: draw", "b1: draw", "a2: draw", "b2: draw"]
+}
+
+test "moves that mirror each other are all listed, and the first is the best" {
+  game = Game.new(rules_of(3, 2, 2, 2, 2, :captured, :last_move))
+  solution = game.solve(1000, count_mirrors_once: true)
+  expect totals(solution) == (613, 304, 303, 6)
+  expect summary(solution.answer(game)) == "win in 9 by b1"
+  expect settled(solution.answer(game)) == [
+    "a1: loss in 10", "b1: win in 9", "c1: loss in 10",
+    "a2: loss in 10", "b2: win in 9", "c2: loss in 10",
+  ]
+
+  expect game.solve(10_000).position_count() == 2269
+}
+
+test "a solution covers the images of what play can reach, and no more" {
+  var game = Game.new(tiny)
+  _ = play(edit game, "a1")
+  solution = game.solve(3, count_mirrors_once: true)
+  expect settled(solution.answer(Game.set_up(tiny, "w b"))) == ["a1>: win in 1"]
+  expect settled(solution.answer(Game.set_up(tiny, "b w"))) == ["b1<: win in 1"]
+
+  expect solution.answer(Game.new(tiny)) fails :other_position
+  expect solution.answer(Game.set_up(tiny, "b w", :black)) fails :other_position
+  expect solution.answer(Game.set_up(tiny, ". b")) fails :other_position
+  expect solution.answer(Game.new(Rules {
+    ..tiny,
+    board: Board.rectangle(1, 2),
+  })) fails :other_rules
+}
+
+// The flip puts both towers on squares, but only the one on a1 can move.
+test "a flip that would move a hole isn't a mirror image" {
+  rules = Rules { ..tiny, board: Board.parse(". . # .") }
+  (position, flipped) = (Game.set_up(rules, "w . # b"), Game.set_up(rules, "b . # w"))
+  solution = Game.new(rules).solve(100, count_mirrors_once: true)
+  expect summary(solution.answer(position)) == "win in 1 by a1>"
+  expect summary(solution.answer(flipped)) == "loss in 0"
+  expect totals(solution) == totals(Game.new(rules).solve(100))
+  expect position.solve(100, count_mirrors_once: true).answer(flipped) fails :other_position
+}
