@@ -1,6 +1,10 @@
 // Solving with mirror images counted once. The larger examples are in large/main.stet.
+import random
 import towers { Board, Game, Rules, TooManyPositions }
+import ./audit/solved { solve_fully }
 import ./helpers { play, rules_of, settled, summary, totals }
+import ./plain_mirrors { plain_images, shared_name }
+import ./variants { played_game, random_game }
 
 const tiny = rules_of(2, 1, 1, 1, 1, :captured, :last_move)
 
@@ -62,4 +66,57 @@ test "a flip that would move a hole isn't a mirror image" {
   expect summary(solution.answer(flipped)) == "loss in 0"
   expect totals(solution) == totals(Game.new(rules).solve(100))
   expect position.solve(100, count_mirrors_once: true).answer(flipped) fails :other_position
+}
+
+const affordable = 200
+
+// Those of a few random games that have no more positions than that.
+fn small_games(edit rng: random.Rng) -> List<Game> {
+  games = [random_game(edit rng, 3).0, played_game(edit rng, 1 + rng.below(3), 1 + rng.below(2))]
+  games.filter(game => {
+    _ = game.solve(affordable) catch _ { return false }
+    true
+  })
+}
+
+test "each image has the answer that it would have without the option" (seed: u64) {
+  set_time_limit(120s)
+  var rng = random.new(seed)
+  for start in small_games(edit rng) {
+    solution = start.solve(affordable, count_mirrors_once: true)
+    image = rng.choice(plain_images(start)) else panic("it's its own image")
+    apart = image.solve(affordable)
+    for each in solve_fully(image) {
+      answer = solution.answer(each.game)
+      expect answer.moves == each.moves and answer == apart.answer(each.game)
+    }
+  }
+}
+
+// Solving from a later position leaves some of the earlier game's positions out.
+test "a solution counts and covers just what play can reach, up to mirror images" (seed: u64) {
+  set_time_limit(120s)
+  var rng = random.new(seed)
+  for earlier in small_games(edit rng) {
+    positions = solve_fully(earlier)
+    start = positions[rng.below(1 + rng.below(positions.size))].game
+    solution = start.solve(affordable, count_mirrors_once: true)
+    winners = Map.of(solve_fully(start), each => {
+      (shared_name(each.game), solution.answer(each.game).winner())
+    })
+
+    white = winners.count((_, winner) => winner == :white)
+    black = winners.count((_, winner) => winner == :black)
+    expect totals(solution) == (winners.size, white, black, winners.size - white - black)
+    expect totals(start.solve(winners.size, count_mirrors_once: true)) == totals(solution)
+    expect start.solve(winners.size - 1, count_mirrors_once: true) fails TooManyPositions { .. }
+
+    for each in positions {
+      if winners.has(shared_name(each.game)) {
+        expect solution.answer(each.game).moves == each.moves
+      } else {
+        expect solution.answer(each.game) fails :other_position
+      }
+    }
+  }
 }

@@ -17,6 +17,12 @@ pub fn plain_images(game: Game) -> List<Game> {
   })
 }
 
+// Returns a text that just this position and its mirror images have, under its rules.
+pub fn shared_name(game: Game) -> Text {
+  diagram = plain_images(game).map(image => image.diagram()).min() else panic("it's its own image")
+  "{diagram} {game.turn} {game.captured(:white)} {game.captured(:black)}"
+}
+
 fn transposed(grid: Grid) -> Grid {
   List.filled_by(grid.size, column => grid.map(row => row[column]))
 }

@@ -3,6 +3,7 @@
 import random
 import towers { Board, ForcedWin, Game, Goal, MoveVerdict, Overflow, Rules, Verdict }
 import /tests/plain_judge { plain_verdicts }
+import /tests/plain_mirrors { shared_name }
 import /tests/plain_search { plain_forced_win, plain_winning_line }
 import ./drawn { GoalKind }
 import ./solved
@@ -184,6 +185,7 @@ fn compare_solutions(effort: Int) {
     positions = solved.solve_fully(start)
     solution = start.solve(positions.size)
     if solution.position_count() != positions.size { panic("some positions weren't counted") }
+    compare_mirrored_solution(start, positions)
     for index, position in positions {
       check_verdicts(position.game, 0, solution.answer(position.game).moves, position.moves)
       if index % (judged_one_in * max_effort) >= effort { continue }
@@ -201,6 +203,16 @@ fn compare_solutions(effort: Int) {
   }
 
   tally.report("Judged moves of solved games", [1, 2, 3, 4, 5, 6, 7, 8, 9], 200)
+}
+
+// Counting mirror images once changes the count, and no verdict.
+fn compare_mirrored_solution(start: Game, positions: [solved.Solved]) {
+  count = Set.of(positions.map(position => shared_name(position.game))).size
+  solution = start.solve(count, count_mirrors_once: true)
+  if solution.position_count() != count { panic("positions that aren't images counted as one") }
+  for position in positions {
+    check_verdicts(position.game, 0, solution.answer(position.game).moves, position.moves)
+  }
 }
 
 // Even at the greatest effort, judging every position this deep would take an hour.
