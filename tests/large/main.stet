@@ -65,6 +65,84 @@ fn solve_a_long_win() {
   check(verdicts(game.solve(1_000_000).answer(game)), "win in 100001, win in 100001")
 }
 
+fn refusal(solution: Solution, game: Game) -> Text {
+  _ = solution.answer(game) catch reason { return reason.name }
+  "covered"
+}
+
+fn listed(answer: Answer) -> Text {
+  answer.moves.map(each => "{each.move} {each.verdict}").join(", ")
+}
+
+fn best(answer: Answer) -> Text {
+  "{answer.best else panic("the game goes on")} {answer.verdict}"
+}
+
+fn verdict_on(answer: Answer, name: Str) -> Text {
+  found = answer.moves.first_where(each => "{each.move}" == name) else panic("{name} isn't listed")
+  "{found.verdict}"
+}
+
+fn opened(rules: Rules, name: Str) -> Game {
+  var game = Game.new(rules)
+  _ = game.make(Move.parse(name) else panic("{name} isn't a move"))
+  game
+}
+
+fn solve_a_mirrored_opening() {
+  rules = square_rules(3, 3, 2, 2, :captured, :captures(2))
+  solution = opened(rules, "a1").solve(1_000_000, count_mirrors_once: true)
+  check(totals(solution), "23633 positions: 11681 white, 11682 black, 270 draws")
+  check(
+    listed(solution.answer(opened(rules, "c3"))),
+    "a1 loss in 26, b1 draw, c1 loss in 26, a2 draw, b2 win in 21, c2 loss in 12, "
+      + "a3 loss in 26, b3 loss in 12",
+  )
+
+  check(refusal(solution, Game.new(rules)), "other_position")
+  check(refusal(solution, opened(rules, "b2")), "other_position")
+  check(refusal(opened(rules, "a1").solve(1_000_000), opened(rules, "c3")), "other_position")
+}
+
+fn solve_a_mirrored_puzzle() {
+  rules = square_rules(3, 4, 2, 2, :captured, :road)
+  puzzle = Game.set_up(rules, "b bw wb\n. . .\n. . w", captured: [1, 1])
+  solution = puzzle.solve(1_000_000, count_mirrors_once: true)
+  check(totals(solution), "14460 positions: 7230 white, 7230 black, 0 draws")
+
+  flipped = solution.answer(Game.set_up(rules, "wb bw b\n. . .\nw . .", captured: [1, 1]))
+  check("{flipped.moves.size} moves from {flipped.moves[0].move}", "9 moves from a1+")
+  check(best(flipped), "2b3> win in 3")
+  check(verdict_on(flipped, "2b3<"), "win in 7")
+  check(verdict_on(flipped, "b3-"), "loss in 1")
+
+  turned = solution.answer(Game.set_up(rules, ". . b\n. . bw\nw . wb", captured: [1, 1]))
+  check(best(turned), "2c2+ win in 3")
+  check(verdict_on(turned, "2c2-"), "win in 7")
+  check(verdict_on(turned, "c2<"), "loss in 1")
+}
+
+// The option makes this about seven times as fast, so a busy machine won't reverse the two.
+fn solve_mirrored_roads() {
+  game = Game.new(square_rules(3, 4, 3, 3, :captured, :road))
+  start = Clock.monotonic()
+  solution = game.solve(500_000, count_mirrors_once: true)
+  time = Clock.monotonic() - start
+  check(totals(solution), "499594 positions: 248951 white, 248947 black, 1696 draws")
+  check(verdicts(solution.answer(game)), List.filled(9, "win in 13").join(", "))
+
+  restart = Clock.monotonic()
+  apart = game.solve(3_841_544)
+  if Clock.monotonic() - restart <= time { panic("counting mirror images once saved no time") }
+  check(totals(apart), "3841544 positions: 1914359 white, 1914349 black, 12836 draws")
+
+  _ = game.solve(499_593, count_mirrors_once: true) catch TooManyPositions { limit: 499_593 } {
+    return
+  }
+
+  panic("solving went over its limit")
+}
+
 // The best of a few runs, which a busy machine seldom spoils.
 fn time_of(work: fn()) -> Duration {
   var best = 24h
@@ -124,6 +202,9 @@ fn main() {
   solve_captures()
   solve_roads()
   solve_a_long_win()
+  solve_a_mirrored_opening()
+  solve_a_mirrored_puzzle()
+  solve_mirrored_roads()
 
   var rng = random.new(1)
   judge_five_plies(edit rng)
