@@ -7,7 +7,7 @@ import leb128
 // Appends the key of whichever comes first, of this position and its images in these mirrors. With
 // all of a board's mirrors, that's the same key for each of the images.
 fn Game.write_key(self, mirrors: [Mirror], edit out: List<u8>) {
-  first = mirror.first_image(@towers, @rules.board, mirrors)
+  first = mirror.first_mirror(@towers, @rules.board, mirrors)
   if first == :unchanged {
     @write_key_with(@towers, edit out)
   } else {
