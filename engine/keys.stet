@@ -7,11 +7,21 @@ import leb128
 // Appends the key of whichever comes first, of this position and its images in these mirrors. With
 // all of a board's mirrors, that's the same key for each of the images.
 fn Game.write_key(self, mirrors: [Mirror], edit out: List<u8>) {
+  claim if mirrors.is_empty() { out == old out + @key() }
+  claim if mirror.are_mirrors_of(mirrors, @rules.board) {
+    any image: [Tower; 64] {
+      @has_first_image(image) and out == old out + @key_with(image)
+    }
+  }
+
   first = mirror.first_mirror(@towers, @rules.board, mirrors)
   if first == :unchanged {
+    prove if mirror.are_mirrors_of(mirrors, @rules.board) { @has_first_image(@towers) }
     @write_key_with(@towers, edit out)
   } else {
-    @write_key_with(first.image(@towers, @rules.board), edit out)
+    image = first.image(@towers, @rules.board)
+    prove if mirror.are_mirrors_of(mirrors, @rules.board) { @has_first_image(image) }
+    @write_key_with(image, edit out)
   }
 }
 

@@ -33,6 +33,8 @@ pub type Solution {
 pub fn Game.solve(self, max_positions: Limit, count_mirrors_once: Bool = false) -> Solution
     fails TooManyPositions {
   claim if succeeds { result.position_count() <= max_positions }
+  claim if succeeds and not count_mirrors_once { result.mirrors.is_empty() }
+  claim if succeeds and count_mirrors_once { mirror.are_mirrors_of(result.mirrors, @rules.board) }
 
   var game = copy self
   mirrors: List<Mirror> = if count_mirrors_once { mirror.mirrors_of(@rules.board) } else { [] }
