@@ -1,5 +1,6 @@
 // A position as a few bytes, from which it can be built again. A key is the whole position and not
-// a hash, so two positions under the same rules never share one.
+// a hash, so two positions under the same rules never share one, except for mirror images that
+// count once.
 part of game
 
 import leb128
@@ -19,9 +20,7 @@ fn Game.write_key(self, mirrors: [Mirror], edit out: List<u8>) {
     prove if mirror.are_mirrors_of(mirrors, @rules.board) { @has_first_image(@towers) }
     @write_key_with(@towers, edit out)
   } else {
-    image = first.image(@towers, @rules.board)
-    prove if mirror.are_mirrors_of(mirrors, @rules.board) { @has_first_image(image) }
-    @write_key_with(image, edit out)
+    @write_key_with(first.image(@towers, @rules.board), edit out)
   }
 }
 

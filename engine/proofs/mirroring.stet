@@ -144,7 +144,6 @@ proof fn image_reverses(image: [Tower; 64], towers: [Tower; 64], mirror: Mirror,
   require is_image(image, towers, mirror, board)
   claim is_image(towers, image, inverse(mirror), board)
 
-  mirrors_combine(mirror, mirror, board)
   mirrors_combine(mirror, combined(mirror, mirror), board)
   mirrors_combine(mirror, inverse(mirror), board)
   prove combined(mirror, inverse(mirror)) == :unchanged
@@ -223,6 +222,7 @@ pub proof fn first_images_tell_apart(
   claim are_alike(first_a, first_b, board, 64) == are_images(a, b, board)
 
   if are_images(a, b, board) {
+    // The second chain goes from b to a.
     images_are_mutual(a, b, board)
     images_chain(first_a, a, b, board)
     images_chain(first_b, b, a, board)
