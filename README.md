@@ -67,7 +67,7 @@ Moves are written as in Tak, with a1 at the bottom left. `c3` is a placement, an
 | `forced_win(max_plies)` | The first move and the length of a quickest forced win for the player to move. A ply is one move by either player |
 | `winning_line(max_plies)` | That win played out against the longest defense, as a List |
 | `judge(max_plies, max_steps)` | A verdict on every move, to that depth. `max_steps` limits the work, and can be left out |
-| `solve(max_positions)` | A Solution, with the verdicts for every position that play can reach |
+| `solve(max_positions, count_mirrors_once)` | A Solution, with the verdicts for every position that play can reach. `count_mirrors_once` is false if it's left out |
 | `tower(square)` | A Tower, with `height()`, `top()`, `piece(depth)`, `count(player)` and its raw `word` |
 | `tops(player)`, `empty_squares()` | Bitboards, in which a square is bit `8 * row + column` |
 | `turn`, `on_board(player)`, `in_hand(player)`, `captured(player)` | Who moves next, and where a player's own pieces are |
@@ -130,12 +130,52 @@ A **step** is one of these, at any position in the search:
 
 No clock is read, so a request always gets the same answer and steps, and more steps never give a smaller depth. Listing the answer's own moves is free.
 
-**Solving** covers every position that legal moves can reach, including the first and those where the game is over. Positions differ if any piece, a hand, a count of captures or the turn does, and mirror images count separately. If there are more than `max_positions`, it fails with TooManyPositions. Nothing is open, and a win may have any length. A draw means that neither player can force a win, however long play lasts. It's only a verdict, and doesn't end the game.
+**Solving** covers every position that legal moves can reach, including the first and those where the game is over. Positions differ if any piece, a hand, a count of captures or the turn does, and mirror images count separately unless you ask otherwise. If there are more than `max_positions`, it fails with TooManyPositions. Nothing is open, and a win may have any length. A draw means that neither player can force a win, however long play lasts. It's only a verdict, and doesn't end the game.
 
 | A Solution's call | What it does |
 |-|-|
 | `answer(game)` | Looks up a position, whether it was played to or set up. It fails with NotCovered's `:other_rules` or `:other_position` |
 | `position_count()`, `win_count(player)`, `draw_count()` | Counts all the positions, those that a player wins, and those that draw |
+
+### Counting mirror images once
+
+```stet
+import games/towers { Board, Game, Move, Rules }
+
+fn opened(rules: Rules, name: Str) -> Game {
+  var game = Game.new(rules)
+  _ = game.make(Move.parse(name) else panic("that's a move"))
+  game
+}
+
+fn main() {
+  rules = Rules {
+    board: Board.rectangle(3, 3),
+    pieces: 3,
+    carry_limit: 2,
+    height_limit: 2,
+    overflow: :captured,
+    goal: :captures(2),
+  }
+
+  solution = opened(rules, "a1").solve(100_000, count_mirrors_once: true)
+  Console.print("{solution.position_count()} positions")  // 23633 positions
+
+  // Solving one corner answers for all four.
+  reply = solution.answer(opened(rules, "c3"))
+  if reply.best is some(move) { Console.print("{move}: {reply.verdict}") }  // b2: win in 21
+}
+```
+
+A position's mirror images have its towers flipped left to right, top to bottom, or both. Where there are as many columns as rows, they also include the quarter turns and the flips along a diagonal. Each tower moves whole. The hands, the captures and the turn stay as they are, and colors are never swapped. On a board with holes, only the flips and turns that take every hole to a hole count, since any other changes how the position plays.
+
+With `count_mirrors_once: true`:
+
+- A position and its mirror images are one, both toward `max_positions` and in the solution's counts.
+- The solution covers every position that play can reach, and the mirror images of those.
+- An answer is about the position as you gave it, with all of its own moves in their usual order.
+
+Judging and `forced_win` have no such option.
 
 ## Speed
 
@@ -164,6 +204,8 @@ These are from a machine that's about half as fast, and test/large.sh checks the
 | Judging 5 plies, in a 5 by 5 road game | Usually 2 to 10 ms, and 0.3 s for the slowest of 8,000 positions |
 | Solving a 3 by 3 game of 924,506 positions and 10 million moves | 4 s and 103 MB |
 
+Counting mirror images once leaves as few as an eighth of the positions on a square board, and a quarter on any other. A 3 by 3 road game of 3,841,544 positions takes 11 s and 405 MB. With the option it has 499,594, and takes 1.6 s and 55 MB.
+
 Solving's memory follows the positions that it meets, and not its limit. It takes about 70 bytes for each on 3 by 3, and up to 700 on 8 by 8 with every tower 63 high. Once they've all been found, it also needs 4 bytes for each of their moves, until it returns. Its time follows the moves too, so a game with many to a position costs more: 832,244 positions with a tower of 63 on a 3 by 3 board with holes took 8 s and 184 MB. Positions are numbered in 32 bits, so it would panic at about 4.3 billion of them.
 
 ## What's proved
@@ -180,7 +222,7 @@ These hold on every board and under all rules, for a game that starts from `Game
 - **The best move.** Given the moves' verdicts, an answer names the best, first among equals, and has its verdict.
 - **Judging's limits.** It reports no greater depth and no more steps than it was allowed. No move is called a draw, or a win or a loss beyond the depth that's reported. That it counts all its work, and stops at the limit, is only tested.
 - **Solving's limit.** A solution has no more positions than its limit, and none is added past it on the way. A game with other rules is refused.
-- **Positions are told apart.** Under the same rules, two positions have the same key just if they're the same position, and the table only finds a key whose every byte matches. That it finds each key that was added, and that a key loads back, is only tested.
+- **Positions are told apart.** Under the same rules, two positions have the same key just if they're the same position. With `count_mirrors_once`, they have the same key just if one is the other or a mirror image of it. The table only finds a key whose every byte matches. That it finds each key that was added, that a key loads back, and that solving and answering use those keys throughout, is only tested.
 - `moves`, `move_count`, `make`, `unmake`, `winner` and `forced_win` never allocate, and nor does `judge`'s search, once the list for its answer is made. That's checked in this package's own native builds, and not again in your program.
 
 Those are about calls that return. A loop over the moves is also proved never to panic, and so are `make` and `unmake`, except in the code that handles overflow. That every call ends isn't proved.
@@ -194,7 +236,8 @@ Those are about calls that return. A loop over the moves is also proved never to
 - **The verdicts.** That they're right, to the ply, and that judging, solving and the forced win agree:
   - `stet test` compares judging with trying every move and with `forced_win`, and solving with a plain solver, on random games. It also stops judging at each step of two searches, and at random steps of others.
   - test/verdicts.sh compares every verdict of the fourteen small games with the plain solver's, and judges a sample of their positions to 9 plies. It also compares judging with trying every move, to 7 plies on 3 by 3, 5 on 5 by 5 and 3 on 8 by 8. slow/audit.sh does more.
-  - test/large.sh solves games of up to 924,506 positions, and one with a win in 100,001. It checks that a step takes roughly as long on any board.
+  - test/large.sh solves games of up to 3,841,544 positions, and one with a win in 100,001. It checks that a step takes roughly as long on any board.
+- **Counting mirror images once.** That mirror images play alike, so that the option changes no answer, and that the counts, the limit and what's covered are exact. `stet test` compares random games, with and without holes, with the plain solver and with flipped diagrams. test/verdicts.sh compares the count and every verdict of the fourteen small games, and test/large.sh checks that the option saves time. Its memory was measured by hand.
 - **Reading and writing.** That `Board.parse`, `Game.set_up`, `Move.spread` and `Move.parse` build the board, position or move that they were given, and that diagrams and names read back.
 - **The rules as a whole.** The proofs could share a misreading of the rules, so random games are also compared with a plain model that keeps lists of pieces.
 
