@@ -1,0 +1,23 @@
+# Reviews
+
+## 2027-01-09, of a317104
+
+**No bug found.**
+
+### What I tried
+All of it was from a program that imports the package, which isn't committed.
+
+- **Solving,** against a separate solver in C++ that keeps towers as strings. About 24,000 random games of up to 20,000 positions were solved with and without `count_mirrors_once`, at the exact limit and at one less. They had every goal, either turn, pieces already captured, and boards of up to 8 by 8 with holes, symmetric or not. The counts and 716,000 answers or refusals matched, move for move.
+- **Judging, `forced_win` and `winning_line`,** against that program, on 310,000 positions to as many as 11 plies. Each was also judged with exactly its steps, and with half of them. Another 149,000 positions, with towers of up to 63, were judged and searched against a plain search, to as many as 12 plies. Nothing differed.
+- **Times.** A step of judging took 3 to 28 ns in 733 games. The ticket's case 6 took 2.5 s and 53 MB with the option, and 12 s and 396 MB without.
+- **The edges.** 0 and 4,294,967,295 pieces, a 1 by 1 board, limits of 0 and of the largest Int, and depth 255 in several tasks at once. All 32,512 moves of a full 8 by 8 board were named, read back, made and unmade.
+- **Odd text** for moves, boards and diagrams, and README.md's three programs, which print what it says.
+
+### Known gaps, for the owner to decide
+README.md or NOTES.md names each of these, so none is counted as a bug.
+
+1. **`forced_win` can't be stopped, even in a game that's quick to solve.** Take the empty 3 by 3 board with 3 pieces, carry 2, height 2, overflow captured and a goal of 2 captures. `solve` finds its win in 27 in 0.2 s. I stopped `forced_win(27)` and `winning_line(27)` after 4 minutes between them. On 2 by 2 with 2 pieces, carry 2, height 2, overflow returned and last move, `forced_win(31)` takes 8 s, and each 4 more plies take about ten times as long. `judge` has no limit either, unless it's given one.
+2. **A goal that can't be reached gets no warning.** That 2 by 2 game with `:captures(1)` has 429 positions and 265 draws, just as it does with `:last_move`. A designer who forgets to change `overflow` gets verdicts on a game that they didn't mean.
+3. **Solving's limit is on positions, and not memory.** A limit of a million took 674 MB before it failed, on 8 by 8 with every tower 63 high. A generous limit on a large game would run out of memory before it's refused.
+4. **Two starts can be built to share a hash.** I chose two 63-high towers on 2 by 2 to cancel the hash of another two. After `a1+` in both games, one accepted the other's Undo with no panic, and white then had 97 of 100 pieces. It takes both built positions and a caller that mixes up its Undos.
+5. **Mirror images on a board with holes,** which is the open question in NOTES.md. On `. . # .`, `w . # b` wins in 1 and its flip `b . # w` has already lost, so the solution is right to refuse the flip. I'd keep that rule.
