@@ -217,15 +217,18 @@ These hold on every board and under all rules, for a game that starts from `Game
 - **An exact undo.** Unmaking a move restores every tower and the rest of the position, however many moves are made and then unmade.
 - **The list.** `moves()` gives every legal move and no other, in its fixed order, and none twice. `get`, `first`, `count` and `move_count` agree with that list.
 - **Legal moves.** `make` and `refusal` accept just the legal moves, and a refused move changes nothing. Which reason they give is only tested.
-- **The winner.** `winner()` is right, and a game has no moves once a goal is reached. A road is found just where a chain of a player's tops joins opposite sides, so no quick test or remembered answer can hide one.
-- **One of the search's shortcuts.** Where no move makes a road at once, the test for whether a move might threaten one passes every move after which its player could make one. How the search uses that test is only tested.
-- **The best move.** Given the moves' verdicts, an answer names the best, first among equals, and has its verdict.
-- **Judging's limits.** It reports no greater depth and no more steps than it was allowed. No move is called a draw, or a win or a loss beyond the depth that's reported. That it counts all its work, and stops at the limit, is only tested.
-- **Solving's limit.** A solution has no more positions than its limit, and none is added past it on the way. A game with other rules is refused.
-- **Positions are told apart.** Under the same rules, two positions have the same key just if they're the same position. With `count_mirrors_once`, they have the same key just if one is the other or a mirror image of it. The table only finds a key whose every byte matches. That it finds each key that was added, that a key loads back, and that solving and answering use those keys throughout, is only tested.
-- `moves`, `move_count`, `make`, `unmake`, `winner` and `forced_win` never allocate, and nor does `judge`'s search, once the list for its answer is made. That's checked in this package's own native builds, and not again in your program.
+- **The winner.** `winner()` is right, and a game has no moves once a goal is reached. A road is found just where a chain of a player's tops joins opposite sides.
+- **Threats of a road.** To save time, the search has a quick test for whether a move threatens a road. As long as the player can't make a road at once, that test misses no threat.
+- **The best move.** An answer's `best` is the best of the moves that it lists, going by their verdicts, and the first among equals. The answer has that move's verdict.
+- **Judging's limits.** It reports no greater depth and no more steps than it was allowed. No move is called a draw, or a win or a loss beyond the depth that's reported. That it counts all its work, and stops just when the steps run out, is only tested.
+- **Solving's limit.** Solving never holds more positions than its limit. That it succeeds whenever the game fits is only tested.
+- **Other rules.** A solution refuses a game with other rules. That it covers just the right positions is only tested.
+- **Positions are told apart.** Solving stores each position as a few bytes, called its key. Under the same rules, two positions have the same key just if they're the same position, or with `count_mirrors_once`, the same or mirror images. Looking up a key never finds a different one. That solving stores, finds and reads back its keys correctly is only tested.
+- **No allocation.** `moves`, `move_count`, `make`, `unmake`, `winner` and `forced_win` never allocate, and nor does `judge`'s search, once the list for its answer is made. That's checked in this package's own native builds, and not again in your program.
 
-Those are about calls that return. A loop over the moves is also proved never to panic, and so are `make` and `unmake`, except in the code that handles overflow. That every call ends isn't proved.
+None of that proves that a forced win or a verdict is right, or that an answer lists every legal move. Those are only tested.
+
+The proofs are about calls that return, and it isn't proved that every call ends. A loop over the moves is proved never to panic, and so are `make` and `unmake`, except in the code that handles overflow. Searching, judging and solving have no such proof.
 
 ## What's only tested
 
