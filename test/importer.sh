@@ -49,3 +49,60 @@ PROGRAM
 
 stet check -v > report 2>&1 || { cat report; exit 1; }
 if grep 'deps/games.towers/.*unproved' report; then exit 1; fi
+
+# The search for a function's proofs has a limit, so a long enough caller keeps any inlined guard
+# that needs a search. This one uses the search up, and then makes every call that could be inlined.
+cat > src/main.stet <<PROGRAM
+import games/towers { Board, Game, Move, Moves, Rules, Undo }
+
+fn stir(edit word: u64) { word = word *% 77 }
+
+inline fn tire_the_prover(edit word: u64) {
+  stir(edit word)
+  if word > 3 { word = word << (word.trailing_zeros() % 9) }
+}
+
+inline fn easy_to_prove(word: u64) -> u8 { u8(word.count_ones()) }
+
+fn call_all(edit game: Game, edit moves: Moves, move: Move, undo: Undo, n: towers.Height) {
+  var word = game.empty_squares()
+$(yes '  tire_the_prover(edit word)' | head -n 20000)
+  Console.print("{easy_to_prove(word)}")
+
+  Console.print("{moves.count()} {moves.get(n) == moves.first()} {moves.next() is none}")
+  Console.print("{game.move_count()} {game.winner() is none} {game.refusal(move) is none}")
+  if game.is_latest(undo) { game.unmake(undo) }
+  for listed in game.moves() {
+    made = game.make(listed)
+    game.unmake(made)
+  }
+
+  (square, player, board) = (move.square(), game.turn.opponent(), game.rules.board)
+  Console.print("{game.tops(player)} {game.in_hand(player)} {game.captured(player)}")
+  Console.print("{board.has(square)} {board.reach(square, move.direction())} {Move.place(n)}")
+  Console.print("{move.is_placement()} {move.drop_mask()} {move.carried()} {move.distance()}")
+
+  (stack, other) = (game.tower(square), game.tower(n))
+  Console.print("{stack.height()} {stack.count(player)} {stack.top() == stack.piece(n)}")
+  Console.print("{stack.is_empty()} {stack.has_at_least(n)} {stack.split(n)}")
+  Console.print("{stack.with_top_of(other, n)} {other.with_piece(player)}")
+  Console.print("{towers.Tower.empty()} {towers.Tower.single(player)}")
+}
+
+fn main() {
+  board = Board.rectangle(3, 3)
+  var game = Game.new(Rules { board, pieces: 6, carry_limit: 3, height_limit: 3, overflow: :captured })
+  var moves = game.moves()
+  undo = game.make(Move.place(0))
+  call_all(edit game, edit moves, Move.place(1), undo, 0)
+}
+PROGRAM
+
+types=$(sed -n 's/^pub type \([A-Za-z]*\) .*/\1/p' "$package/towers.stet" | paste -s -d '|' -)
+for name in $(sed -En "s/^pub inline fn ($types)\.([a-z_]*).*/\2/p" "$package"/engine/*.stet); do
+  grep -qF ".$name(" src/main.stet || { echo "call_all has to call $name"; exit 1; }
+done
+
+stet check -v > report 2>&1 || { cat report; exit 1; }
+grep -q 'unproved.*u8(word.count_ones())' report || { echo "the search wasn't used up"; exit 1; }
+if grep '^deps/games.towers/' report; then exit 1; fi
