@@ -1,4 +1,8 @@
 // A game in progress. It's one plain value with no heap memory, so it's cheap to copy.
+//
+// An inline function's guards are proved again in each caller, and a long one runs out of search.
+// So whatever an importer inlines leaves its arithmetic and loops to plain functions, which are
+// proved once, here. Those are kept small enough that the compiler still merges them into callers.
 part diagram, finishing, judging, keys, line, listing, outcome, outlook, overflow, play, search
 part solving, soon, soundness, threats
 part proofs/batching

@@ -62,7 +62,7 @@ pub inline fn Game.moves(self) -> Moves {
 }
 
 pub Moves is Iterator {
-  inline fn next(edit self) -> Move? {
+  fn next(edit self) -> Move? {
     claim never allocates
     claim if (old self).is_sound() {
       @is_sound()
@@ -210,7 +210,7 @@ inline fn write_spreads(
 }
 
 // Returns move number `n`, counting from 0, without listing those before it.
-pub inline fn Moves.get(self, n: Int) -> Move? {
+pub fn Moves.get(self, n: Int) -> Move? {
   claim never allocates
   claim if @is_sound() { result?.code == @codes().get(n) }
 
@@ -251,10 +251,14 @@ pub inline fn Moves.first(self) -> Move? {
   @get(0)
 }
 
+// A tower has fewer than 1,024. The counts claim a bound so that their callers' sums need no guard.
+const max_spreads = 64 * 1024
+
 // Counts the moves that are left, without listing them.
-pub inline fn Moves.count(self) -> Int {
+pub fn Moves.count(self) -> Int {
   claim never allocates
   claim if @is_sound() { result == @codes().size }
+  claim -batch_size <= result <= batch_size + 64 + max_spreads
 
   proof placements_are_counted(@placements)
   @end - @at + @placements.count_ones() + count_spreads(@towers, @reaches, @carry_limit, @sources)
@@ -266,6 +270,15 @@ pub inline fn Game.move_count(self) -> Int {
   claim result == @move_codes().size
 
   (placements, sources) = @starts()
+  @count_from(placements, sources)
+}
+
+fn Game.count_from(self, placements: Squares, sources: Squares) -> Int {
+  claim result
+    == placement_codes(placements).size
+      + spread_codes(@towers, @rules.board.reaches, @rules.carry_limit, sources).size
+  claim 0 <= result <= 64 + max_spreads
+
   proof placements_are_counted(placements)
   placements.count_ones()
     + count_spreads(@towers, @rules.board.reaches, @rules.carry_limit, sources)
@@ -279,7 +292,7 @@ inline fn count_spreads(
 ) -> Int {
   spec all = spread_codes(towers, reaches, carry_limit, sources)
   claim result == all.size
-  claim 0 <= result <= 64 * 1024  // A tower has fewer than 1,024, so callers' sums need no guard.
+  claim 0 <= result <= max_spreads
 
   var count = 0, rest = sources
   while board.pop_square(edit rest) is some(from) {

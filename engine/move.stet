@@ -65,7 +65,7 @@ internal inline fn Move.landing(self) -> Squares {
 pub inline fn Move.drop_mask(self) -> u8 { u8.wrap(@code) }
 
 // Returns how many pieces a spread lifts, or 0 for a placement.
-pub inline fn Move.carried(self) -> Int { @drop_mask().bit_width() }
+pub fn Move.carried(self) -> Int { @drop_mask().bit_width() }
 
 // Returns how many squares a spread drops pieces on, or 0 for a placement.
 pub inline fn Move.distance(self) -> Int { @drop_mask().count_ones() }

@@ -38,6 +38,12 @@ inline fn Room.fits(self, base: Tower, count: Lift) -> Bool {
   base.word <= @words[count]
 }
 
+// Returns `target` with all the pieces that a move lifts off `source`, if they fit on it.
+fn Room.landing(self, move: Move, source: Tower, target: Tower) -> Tower? {
+  count = move.carried()
+  if @fits(target, count) { target.with_pieces(source.word, count) } else { none }
+}
+
 inline fn Room.is_within_carry(self, count: Lift) -> Bool { @words[count] != 0 }
 
 // Returns the bottom pieces of a tower that a drop would push out, where it doesn't fit. They're

@@ -105,8 +105,15 @@ inline fn Game.can_place(self, square: Square) -> Bool {
   board.has(@empty, square) and @in_hand(@turn) > 0
 }
 
-inline fn Game.can_spread(self, move: Move) -> Bool {
-  claim if @is_sound() and @is_open() and not move.is_placement() { result == @is_legal(move) }
+inline fn Game.can_spread(self, move: Move) -> Bool { @left_by(move) is not none }
+
+// Returns what a spread would leave on its own square, or none if it can't be made.
+fn Game.left_by(self, move: Move) -> Tower? {
+  claim if @is_sound() and @is_open() and not move.is_placement() {
+    (result is not none) == @is_legal(move)
+  }
+
+  claim if result is some(left) { left.word == @tower(move.square()).word >> move.carried() }
 
   proof board.lines_are_measured(@rules.board, move.square(), move.direction(), move.distance())
   proof tower.room_for(Tower.empty(), move.carried(), @rules.height_limit)
@@ -122,10 +129,14 @@ inline fn Game.can_spread(self, move: Move) -> Bool {
     @room.is_within_carry(move.carried()) == (move.carried() <= @rules.carry_limit)
   }
 
-  (source.word ^ u64(Int(@turn))) & 1 == 0
-    and source.has_at_least(move.carried())
-    and move.distance() <= @rules.board.reach_of(move.ray())
-    and @room.is_within_carry(move.carried())
+  if (source.word ^ u64(Int(@turn))) & 1 == 0
+      and source.has_at_least(move.carried())
+      and move.distance() <= @rules.board.reach_of(move.ray())
+      and @room.is_within_carry(move.carried()) {
+    source.split(move.carried()).0
+  } else {
+    none
+  }
 }
 
 // Says what's wrong with a move that can't be made.
@@ -162,8 +173,8 @@ pub inline fn Game.make(edit self, move: Move) -> Undo fails IllegalMove {
     if not @can_place(move.square()) { fail @fault_in(move) }
     @place(move.square())
   } else {
-    if not @can_spread(move) { fail @fault_in(move) }
-    undo.spills = @spread(move, undo.source, undo.target)
+    left = @left_by(move) else fail @fault_in(move)
+    undo.spills = @spread(move, undo.source, left, undo.target)
   }
 
   @pass_turn(undo)
@@ -216,7 +227,7 @@ pub spec fn Game.is_back_at(self, start: Game) -> Bool {
 }
 
 // Takes a spread's pieces back off the towers past its target.
-inline fn Game.pick_up(edit self, move: Move, plan: ProofOnly<Spread>) {
+fn Game.pick_up(edit self, move: Move, plan: ProofOnly<Spread>) {
   spec is_fit =
     plan.is_possible() and move == plan.move and is_undone(old @towers, plan, 1, move.distance())
   claim if is_fit { is_undone(@towers, plan, move.distance(), move.distance()) }
@@ -266,7 +277,7 @@ inline fn Game.make_legal(edit self, move: Move) -> Undo {
   if move.is_placement() {
     @place(move.square())
   } else {
-    undo.spills = @spread(move, undo.source, undo.target)
+    undo.spills = @spread(move, undo.source, undo.source.split(move.carried()).0, undo.target)
   }
 
   @pass_turn(undo)
@@ -307,29 +318,54 @@ inline fn Game.place(edit self, square: Square) {
 
 // Neither this nor `cover` branches on a top, since tops are hard to predict. An empty tower's word
 // ends like one that black tops, so white's bitboard changes just where a word's last bit does.
-inline fn Game.spread(edit self, move: Move, source: Tower, target: Tower) -> Spills {
+inline fn Game.spread(edit self, move: Move, source: Tower, left: Tower, target: Tower) -> Spills {
   spec plan = plan_of(old self, move)
-  spec is_fit =
-    (old self).can_carry_out(plan) and source == plan.source() and target == plan.base(1)
+  spec is_fit = (old self).can_carry_out(plan)
+    and source == plan.source()
+    and left.word == source.word >> move.carried()
+    and target == plan.base(1)
   claim if is_fit {
     @has_spread(plan, move.distance())
       and @has_overflow_of(plan, old self)
       and result == spills_after(plan, move.distance())
   }
 
-  from = move.square()
-  @lift_off(from, source, source.split(move.carried()).0)
+  @lift_off(move.square(), source, left)
   proof if is_fit { first_step(plan) }
 
   // Most spreads go one square, and need no loop.
-  if move.distance() == 1 and @room.fits(target, move.carried()) {
+  if move.distance() == 1 and @room.landing(move, source, target) is some(stack) {
     proof if is_fit { next_step(plan, 1, @rules, @room) }
-    @cover(move.target(), target, target.with_pieces(source.word, move.carried()))
+    @cover(move.target(), target, stack)
     proof if is_fit { no_spills(plan, 1) }
 
     return 0
   }
 
+  @drop_all(move, source, target, proof_only(plan))
+}
+
+// Makes all of a spread's drops, once its pieces have been lifted off `source`.
+fn Game.drop_all(
+  edit self,
+  move: Move,
+  source: Tower,
+  target: Tower,
+  plan: ProofOnly<Spread>,
+) -> Spills {
+  require not move.is_placement()
+
+  spec is_fit = (old self).is_midway(plan, 0)
+    and move == plan.move
+    and source == plan.source()
+    and target == plan.base(1)
+  claim if is_fit {
+    @has_spread(plan, move.distance())
+      and @has_overflow_of(plan, old self)
+      and result == spills_after(plan, move.distance())
+  }
+
+  proof if is_fit { first_step(plan) }
   var ray = board.advance(move.ray()), base = target
 
   // The carried pieces wait at the high end of the word, and each drop rotates its own to the low.

@@ -28,12 +28,12 @@ pub inline fn of_word(word: u64) -> Tower? {
 }
 
 // The tower whose pieces are the lowest `count` bits of `owners`.
-pub inline fn of_owners(owners: u64, count: Height) -> Tower {
+pub fn of_owners(owners: u64, count: Height) -> Tower {
   marker = u64(1) << count
   Tower { word: marker | (owners & (marker - 1)) }
 }
 
-pub inline fn Tower.height(self) -> Height {
+pub fn Tower.height(self) -> Height {
   claim @word >> result == 1
 
   63 - @word.leading_zeros()
@@ -60,7 +60,7 @@ pub spec fn Tower.pieces(self) -> [Player] {
 }
 
 // Returns how many of the pieces are the player's, buried or not.
-pub inline fn Tower.count(self, player: Player) -> Int {
+pub fn Tower.count(self, player: Player) -> Int {
   black = @word.count_ones() - 1
   if player == :black { black } else { @height() - black }
 }
@@ -82,8 +82,8 @@ pub inline fn Tower.split(self, count: Height) -> (Tower, Tower) {
 }
 
 // Returns this tower with the top `count` pieces of `source` put on it.
-pub inline fn Tower.with_top_of(self, source: Tower, count: Height) -> Tower {
-  require source.has_at_least(count), @word >> (max_height - count) <= 1
+pub fn Tower.with_top_of(self, source: Tower, count: Height) -> Tower {
+  require source.has_at_least(count), @word <= u64.max_value() >> count
   claim is_stacked(result, self, source, count)
 
   @with_pieces(source.word, count)
@@ -124,7 +124,9 @@ internal inline fn Tower.on_top_of(self, lower: Tower) -> Tower {
   lower.with_pieces(@word, @height())
 }
 
-pub inline fn Tower.with_piece(self, owner: Player) -> Tower {
+pub fn Tower.with_piece(self, owner: Player) -> Tower {
+  require @word <= u64.max_value() >> 1  // The word has room for one more.
+
   @with_top_of(Tower.single(owner), 1)
 }
 

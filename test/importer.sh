@@ -105,4 +105,6 @@ done
 
 stet check -v > report 2>&1 || { cat report; exit 1; }
 grep -q 'unproved.*u8(word.count_ones())' report || { echo "the search wasn't used up"; exit 1; }
-if grep '^deps/games.towers/' report; then exit 1; fi
+
+# The report also notes a match on the goal, whose guard the prover knows to hold.
+if grep '^deps/games.towers/' report | grep -v 'is known to hold'; then exit 1; fi
