@@ -96,10 +96,7 @@ pub fn make_spread(edit game: Game, move: Move) {
         or any step in 0..move.distance() + 1 { square == square_along(move, step) }
     } by {
       step = move.steps_to(square)
-      if 0 <= step <= move.distance() {
-        spread.step_is_on_line(plan, step)
-        prove square == square_along(move, step)
-      }
+      if 0 <= step <= move.distance() { prove square == square_along(move, step) }
     }
   }
 }

@@ -251,7 +251,6 @@ pub proof fn line_has_steps(from: Square, direction: Direction, length: Int, ste
   spec offset = (step * direction.step).floor_mod(64)
   claim has(line(from, direction, length), (from + step * direction.step).floor_mod(64))
 
-  prove has(lines_from_a1[Int(direction)][length], offset)
   rotation_moves(lines_from_a1[Int(direction)][length], from, offset)
 }
 

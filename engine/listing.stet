@@ -158,10 +158,8 @@ inline fn write_few_spreads(
     invariant start <= end <= start + direction * block_size
     invariant batch[..end] == (old batch)[..start] + tower_codes(reaches, from, lift, direction)
 
-    spec before = batch
     spec ray = 4 * from + direction
     for k in 0..block_size {
-      invariant batch[..end] == before[..end]
       invariant every j in 0..k { batch[end + j] == code_of(ray, drops.nth_mask(lift, j)) }
 
       batch[end + k] = block[k] | u16(direction << 8)

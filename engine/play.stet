@@ -125,10 +125,6 @@ fn Game.left_by(self, move: Move) -> Tower? {
     (source.top() == @turn) == ((source.word ^ u64(Int(@turn))) & 1 == 0)
   }
 
-  prove if @is_sound() and source.has_at_least(move.carried()) {
-    @room.is_within_carry(move.carried()) == (move.carried() <= @rules.carry_limit)
-  }
-
   if (source.word ^ u64(Int(@turn))) & 1 == 0
       and source.has_at_least(move.carried())
       and move.distance() <= @rules.board.reach_of(move.ray())

@@ -84,6 +84,7 @@ proof fn flood_grows(side: Squares, squares: Squares, reached: Squares) {
   prove every square in 0..64 {
     if has(grown, square) { is_linked(side, squares, square) }
   } by {
+    // A new square is reached from one of its four neighbors.
     link_extends(side, squares, square - 8, square)
     link_extends(side, squares, square + 8, square)
     link_extends(side, squares, square - 1, square)

@@ -39,7 +39,6 @@ proof fn placements_are_ranked(squares: Squares) {
   if squares != 0 {
     first = squares.trailing_zeros()
     rest = masks.clear_first_set_bit(squares)
-    next_bit_is_higher(squares)
     placements_are_ranked(rest)
     prove rank_of(Move.place(first).code) == first
   }

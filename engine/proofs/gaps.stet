@@ -192,6 +192,8 @@ proof fn chain_closes_gaps(
     [tops; 4],
     tops,
   )
+
+  // The road's first new square is both an added one and a gap.
   touching(added, gaps.by_side[2 * axis], chain.first_outside(tops))
 }
 

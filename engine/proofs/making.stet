@@ -155,10 +155,7 @@ proof fn next_step(plan: Spread, step: Int, rules: Rules, room: Room) {
   dropped_owners(plan, step)
   tower.room_for(base, count, rules.height_limit)
   tower.joined_word(plan.kept(step), owners, count)
-  if not room.fits(base, count) {
-    tower.cutting(base, rules.height_limit - count)
-    tower.cut_word(base, owners, count, rules.height_limit)
-  }
+  if not room.fits(base, count) { tower.cut_word(base, owners, count, rules.height_limit) }
 }
 
 pub proof fn spread_is_possible(game: Game, move: Move) {
