@@ -17,6 +17,7 @@
 11. Judging never takes more steps than its limit, and solving never holds more positions than its limit. It succeeds just when their count is within the limit, with mirror images as one if that's asked for.
 12. Judging allocates nothing but room for its answer, and a request always gets the same answer and steps.
 13. Counting mirror images once changes no answer. It's about the position as it was given, with that position's own moves in their usual order.
+14. Checking a program that lists, counts, makes and unmakes moves never warns of an unproved guard in the package, however many of those calls a function has, and in whatever order.
 
 ## Other rules
 - There are two players. No game ends in a draw, which is only a verdict, and a position may repeat.

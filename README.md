@@ -248,4 +248,4 @@ The proofs are about calls that return, and it isn't proved that every call ends
 
 Each Undo is checked against a 64-bit hash of the game so far. One from another position is refused unless the hashes happen to match, and if they did, nothing above would cover that game. That games which start almost alike have different hashes is tested.
 
-Indexes and sums that aren't proved safe are checked too. None of those is in the code that your program inlines to list, count, make or unmake moves, and test/importer.sh sees to that.
+Indexes and sums that aren't proved safe are checked too. None of those is in the code that your program inlines to list, count, make or unmake moves, however many of those calls a function has and in whatever order, so `stet check` doesn't warn you about the package. test/importer.sh and test/openings.sh test that. `stet add` and `stet release` do count the checks in its other code, such as that for overflow, reading text and searching.
