@@ -4,6 +4,8 @@
 - **Which mirror images count once on a board with holes?** The ticket on mirror images flips the towers and doesn't mention holes. Where a flip would move a hole, the flipped position can have other moves and another verdict, even if every tower lands on a square, so counting the two as one would break rule 9. For now, only the flips and turns that take every hole to a hole are used. A position that's flipped in any other way counts separately, and is refused unless it's covered in its own right. On a board that no flip fits, the option changes nothing.
 
 ## Rules that must always hold
+These are about a game that only unmakes its own latest move. The check on an Undo catches a caller's mistake, but starts can be built to pass it, and the game is then no longer sound.
+
 1. Each player's pieces on the board, in hand and captured add up to the starting number.
 2. Carried pieces keep their order as they are dropped.
 3. Undoing a move restores every tower exactly, and the rest of the game too.
@@ -23,7 +25,6 @@
 - There are two players. No game ends in a draw, which is only a verdict, and a position may repeat.
 - Both players' pieces overflow in the same way, whoever moved.
 - Rules whose goal can't be reached are accepted with no warning, and the game is then played to the last move. `set_up` also accepts captured pieces where overflow is returned.
-- An Undo's hash guards against a caller's mistake. Someone who sets out to build two starts with one hash can.
 - A spread can uncover the opponent's road or push out the mover's own pieces, and so lose. If one move reaches the goal for both players, the mover wins. In a position that's set up that way, the player who isn't to move wins.
 - A road's squares touch along an edge, and its sides are those of the board's rectangle, even if a side is all holes. On a board that's one square across, a road has to run its length.
 - No move reaches a goal of captures if overflow is returned, though a position can be set up with it reached.

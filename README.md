@@ -62,7 +62,7 @@ Moves are written as in Tak, with a1 at the bottom left. `c3` is a placement, an
 |-|-|
 | `moves()`, `move_count()` | Lists the legal moves, or counts them. You may make and unmake moves while you loop over the list. `moves().get(n)` picks one without listing those before it |
 | `make(move)` | Makes a move and returns its Undo. An illegal move fails with the reason, which `refusal(move)` gives beforehand |
-| `unmake(undo)` | Takes back the latest move, as far back as you've kept Undos. Any other Undo panics, and `is_latest(undo)` tests for that |
+| `unmake(undo)` | Takes back the latest move, as far back as you've kept Undos. It panics on an Undo that fails `is_latest(undo)`, a check for mistakes that [has a limit](#whats-checked-at-run-time) |
 | `winner()` | The winner, or none while the game goes on |
 | `forced_win(max_plies)` | The first move and the length of a quickest forced win for the player to move. A ply is one move by either player |
 | `winning_line(max_plies)` | That win played out against the longest defense, as a List |
@@ -246,6 +246,6 @@ The proofs are about calls that return, and it isn't proved that every call ends
 
 ## What's checked at run time
 
-Each Undo is checked against a 64-bit hash of the game so far. One from another position is refused unless the hashes happen to match, and if they did, nothing above would cover that game. That games which start almost alike have different hashes is tested.
+Each Undo is checked against a 64-bit hash of the game so far. That catches a caller's mistake, such as an Undo that's out of turn or from another game, and no more. Two hashes can match by rare chance, and starts can be built on purpose to pass the check. One game then accepts the other's Undo, with no panic, and is no longer sound: it can gain or lose pieces, and nothing above covers it. tests/undos.tests has two such starts, which leave white with 97 pieces of 100. That games which start almost alike have different hashes is tested.
 
 Indexes and sums that aren't proved safe are checked too. None of those is in the code that your program inlines to list, count, make or unmake moves, however many of those calls a function has and in whatever order, so `stet check` doesn't warn you about the package. test/importer.sh and test/openings.sh test that. `stet add` and `stet release` do count the checks in its other code, such as that for overflow, reading text and searching.

@@ -179,7 +179,7 @@ pub inline fn Game.make(edit self, move: Move) -> Undo fails IllegalMove {
 }
 
 // Takes back the latest move that's still standing, in this game or a copy of it. Any other Undo
-// would put back towers from the wrong position, so it panics.
+// would put back towers from the wrong position, so it panics on one that fails `is_latest`.
 pub inline fn Game.unmake(edit self, undo: Undo) {
   require @is_latest(undo)
   claim never allocates
@@ -256,7 +256,9 @@ fn Game.pick_up(edit self, move: Move, plan: ProofOnly<Spread>) {
 // The latest move's own Undo never gets here.
 fn undo_does_not_fit() -> never { panic("an Undo from another game had this game's hash") }
 
-// Whether this is the Undo that `unmake` would accept. It compares 64-bit hashes.
+// Whether `unmake` would accept this Undo. It compares 64-bit hashes, which catches a caller's
+// mistake. Starts can be built to pass it with each other's Undos, and a game that unmakes one of
+// those is no longer sound.
 pub inline fn Game.is_latest(self, undo: Undo) -> Bool {
   @history == mix(undo.history, undo.move.code)
 }
@@ -429,7 +431,7 @@ inline fn Game.cover(edit self, square: Square, base: Tower, stack: Tower) {
 }
 
 // Starts the history from the position and the rules that decide what a move does, so that another
-// game's Undo doesn't match.
+// game's Undo is unlikely to match by accident.
 fn Game.restart_history(edit self) {
   @history = mix_word(0, @rules.board.squares)
   @history = mix_word(@history, u64(@rules.height_limit))

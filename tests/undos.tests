@@ -2,6 +2,7 @@
 // where two games are almost alike, so this compares each small change to a start with every other.
 import random
 import towers { Board, Game, HeightLimit, Move, Overflow, Player, Rules, Undo }
+import ./helpers { play, rules_of }
 
 // The cells of an 8 by 8 diagram are by square. The first is always empty, to place a piece on.
 data Start {
@@ -80,4 +81,23 @@ test "an Undo fits its own game, and none that started a little differently" (se
   var undos = List<Undo>()
   for edit game in games { undos.push(game.make(Move.place(0))) }
   for game in games { expect undos.count(undo => game.is_latest(undo)) == 1 }
+}
+
+// This is the limit that README.md gives. The second pair of towers was built to cancel the
+// first's.
+test "starts that were built to share a hash take each other's Undos" {
+  rules = rules_of(2, 2, 100, 1, 63, :captured, :last_move)
+  stacks = [
+    "wwwbbbbwwwbwbbbbbbbwbwbbbwwwbwwwbwwwwwbwbwwbbwwwwbbwbwwwwbbbbww",
+    "bbwwwwbwbbwwbbbwwbbwbbbbwbwwwbwwbbbbbbwbbwbwbwwbbwbwbwbwbbbbwbw",
+    "wbbbbwwwbbbwwbwbwwwbwwwwwbbwwwwwbbbwwbbwwwbwwwbbbwbbwwwbwbwwwbw",
+    "bwbwbbbbwbbbbwwwwwbwbbbwbwbbwbbwbbbbbbbbbwwbbbbwwbbwbwwwwwbwbbb",
+  ]
+
+  var first = Game.set_up(rules, ". .\n{stacks[0]} {stacks[1]}")
+  var second = Game.set_up(rules, ". .\n{stacks[2]} {stacks[3]}")
+  undo = play(edit first, "a1+")
+  _ = play(edit second, "a1+")
+  second.unmake(undo)
+  expect second.on_board(:white) + second.in_hand(:white) + second.captured(:white) == 97
 }
