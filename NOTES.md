@@ -24,10 +24,9 @@ These are about a game that only unmakes its own latest move. The check on an Un
 ## Other rules
 - There are two players. No game ends in a draw, which is only a verdict, and a position may repeat.
 - Both players' pieces overflow in the same way, whoever moved.
-- Rules whose goal can't be reached are accepted with no warning, and the game is then played to the last move. `set_up` also accepts captured pieces where overflow is returned.
 - A spread can uncover the opponent's road or push out the mover's own pieces, and so lose. If one move reaches the goal for both players, the mover wins. In a position that's set up that way, the player who isn't to move wins.
 - A road's squares touch along an edge, and its sides are those of the board's rectangle, even if a side is all holes. On a board that's one square across, a road has to run its length.
-- No move reaches a goal of captures if overflow is returned, though a position can be set up with it reached.
+- `set_up` accepts captured pieces even where overflow is returned, so such a game can be set up with its goal of captures reached.
 - Spreads are different moves if they differ in their start, direction or drops, even where overflow leaves the same position.
 - The order of the moves is fixed, so a seeded game always plays out alike. Placements come first, by square. Spreads follow by square, then up, right, down and left, then by distance, and then by drop mask.
 - Of several quickest wins, `forced_win` gives the one whose move is listed first. In `winning_line`, each player makes the first listed of their best moves.

@@ -54,6 +54,8 @@ If a tower grows past the height limit, its bottom pieces overflow. A player who
 | `overflow` | `:captured` takes the pieces out of the game, and `:returned` gives them back to their owners |
 | `goal` | `:last_move`, the default, adds no other way to win. With `:road` you also win by joining opposite sides of the board with your tops, and with `:captures(n)` once your opponent has lost n pieces |
 
+Returned pieces don't count as lost, so no move reaches a goal of `:captures(n)` if `overflow` is `:returned`. Rules with a goal that can't be reached are accepted with no warning, and the game is then played to the last move, just as under `:last_move`.
+
 Moves are written as in Tak, with a1 at the bottom left. `c3` is a placement, and `3c3>12` lifts three pieces from c3 and drops one and then two to the right. The other directions are `<`, `+` for up and `-` for down. In code, that spread is `Move.spread(towers.square_at(2, 2), :right, [1, 2])`.
 
 ## A Game's calls

@@ -38,6 +38,14 @@ fn solve_captures() {
   check("{game.turn}: {solution.answer(game).verdict}", "black: loss in 26")
 }
 
+// Returned pieces aren't lost, so the goal plays no part.
+fn solve_a_goal_out_of_reach() {
+  captures = Game.new(square_rules(3, 3, 2, 2, :returned, :captures(2))).solve(1_000_000)
+  last_move = Game.new(square_rules(3, 3, 2, 2, :returned, :last_move)).solve(1_000_000)
+  check("{captures.draw_count()} of {captures.position_count()} draw", "106270 of 109702 draw")
+  check(totals(last_move), totals(captures))
+}
+
 // This takes about four seconds, and the rest of the time is for a slow or busy machine.
 const slowest_solution = 30s
 
@@ -200,6 +208,7 @@ fn time_steps(edit rng: random.Rng) {
 
 fn main() {
   solve_captures()
+  solve_a_goal_out_of_reach()
   solve_roads()
   solve_a_long_win()
   solve_a_mirrored_opening()
