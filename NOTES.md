@@ -1,7 +1,7 @@
 # Notes
 
 ## Open questions
-- **Which mirror images count once on a board with holes?** The ticket on mirror images flips the towers and doesn't mention holes. Where a flip would move a hole, the flipped position can have other moves and another verdict, even if every tower lands on a square, so counting the two as one would break rule 9. For now, only the flips and turns that take every hole to a hole are used. A position that's flipped in any other way counts separately, and is refused unless it's covered in its own right. On a board that no flip fits, the option changes nothing.
+None.
 
 ## Rules that must always hold
 These are about a game that only unmakes its own latest move. The check on an Undo catches a caller's mistake, but starts can be built to pass it, and the game is then no longer sound.

@@ -68,6 +68,15 @@ test "a flip that would move a hole isn't a mirror image" {
   expect position.solve(100, count_mirrors_once: true).answer(flipped) fails :other_position
 }
 
+test "a solution refuses a flip that would move a hole, though it has the same captures" {
+  rules = Rules { ..tiny, board: Board.parse(". . # ."), pieces: 2 }
+  position = Game.set_up(rules, "w . # b", captured: [1, 1])
+  solution = position.solve(100, count_mirrors_once: true)
+  expect solution.position_count() == 2
+  expect settled(solution.answer(position)) == ["a1>: win in 1"]
+  expect solution.answer(Game.set_up(rules, "b . # w", captured: [1, 1])) fails :other_position
+}
+
 const affordable = 200
 
 // Those of a few random games that have no more positions than that.
