@@ -39,6 +39,39 @@ test "losses are found too, and an open move is better" {
   expect summary(shallow) == "open by c1+" and shallow.winner() is none
 }
 
+test "a puzzle's verdicts take a fixed number of steps at each depth" {
+  expect [u8(1), 2, 3, 4, 7].map(plies => risky_road().judge(plies).steps)
+    == [17, 75, 452, 1291, 19_326]
+
+  answer = risky_road().judge(7).answer
+  expect answer.moves.size == 9
+    and settled(answer) == [
+      "c1+: loss in 6",
+      "c1<: loss in 6",
+      "2b3>: win in 7",
+      "b3-: loss in 1",
+      "2b3-11: loss in 2",
+      "2b3<: win in 3",
+    ]
+}
+
+test "a game to the last move is judged in a fixed number of steps" {
+  game = Game.new(rules_of(3, 2, 2, 2, 2, :captured, :last_move))
+  (nine, ten) = (game.judge(9), game.judge(10))
+  expect (nine.steps, ten.steps) == (64_281, 88_524)
+  expect nine.answer.moves.size == 6 and settled(nine.answer) == ["b1: win in 9", "b2: win in 9"]
+  expect settled(ten.answer) == [
+    "a1: loss in 10", "b1: win in 9", "c1: loss in 10",
+    "a2: loss in 10", "b2: win in 9", "c2: loss in 10",
+  ]
+}
+
+test "a game of captures is judged in a fixed number of steps" {
+  judgment = Game.new(rules_of(3, 3, 3, 2, 2, :captured, :captures(2))).judge(7)
+  expect judgment.steps == 46_385
+  expect judgment.answer.moves.size == 9 and settled(judgment.answer).is_empty()
+}
+
 test "a game that's over has its winner, 0 plies and no moves" {
   var game = risky_road()
   _ = play(edit game, "b3-")

@@ -1,5 +1,5 @@
-import towers { Board, Game, Rules }
-import ./helpers { play, row_rules }
+import towers { Board, Game, Player, Rules }
+import ./helpers { move_named, play, row_rules, rules_of, summary }
 
 const roads = Rules { ..row_rules(3), board: Board.rectangle(3, 3), goal: :road }
 
@@ -57,4 +57,40 @@ test "captures count against a piece's owner, whoever made the move" {
   _ = play(edit left, "b1<")
   _ = play(edit right, "b1>")
   expect left.winner() == :white and right.winner() == :black
+}
+
+test "where both roads are set up, the player who isn't to move has won" {
+  rules = rules_of(3, 3, 6, 3, 3, :captured, :road)
+  turn = each(Player.all)
+  expect Game.set_up(rules, "w w w\n. . .\nb b b", turn).winner() == turn.opponent()
+}
+
+test "a goal of captures can be set up as reached, even where overflow is returned" {
+  game = Game.set_up(rules_of(3, 1, 3, 3, 3, :returned, :captures(2)), "w b .", captured: [0, 2])
+  expect game.winner() == :white and game.moves().list().is_empty()
+  expect game.refusal(move_named("c1"))?.text() == "a player has already reached the goal"
+
+  judgment = game.judge(3)
+  expect (summary(judgment.answer), judgment.depth, judgment.steps) == ("win in 0", 3, 0)
+}
+
+test "a player who has lost by having no move is still told what's wrong with each" {
+  game = Game.set_up(rules_of(3, 1, 1, 1, 1, :captured, :last_move), "b . .", captured: [1, 0])
+  expect game.winner() == :black
+  for (name, reason) in [
+    ("b1", "the player has no pieces in hand"),
+    ("a1>", "only the owner of a tower's top piece can spread it"),
+    ("d1", "that goes over an edge or into a hole"),
+  ] {
+    expect game.refusal(move_named(name))?.text() == reason
+  }
+}
+
+test "a road can't end on a side that's all holes" {
+  rules = Rules { ..rules_of(3, 2, 6, 3, 3, :captured, :road), board: Board.parse(". . #\n. . #") }
+
+  game = Game.set_up(rules, ". . #\nw w #")
+  expect game.winner() is none
+  expect game.moves().map(move => move.text()) == ["a2", "b2", "a1+", "a1>", "b1+", "b1<"]
+  expect game.forced_win(3) == towers.ForcedWin { move: move_named("a2"), plies: 1 }
 }

@@ -39,6 +39,27 @@ test "a solution refuses a game with any other rule" {
   expect Game.new(tiny).solve(7).answer(Game.new(rules)) fails :other_rules
 }
 
+// The words that a call fails with.
+fn complaint(call: fn() fails TooManyPositions | towers.NotCovered | towers.SetupError) -> Text? {
+  call() catch failure { return "{failure}" }
+  none
+}
+
+test "setting up, solving and looking up say in words why they fail" {
+  expect complaint(() => { _ = Game.set_up(tiny, "ww .") })
+    == "the tower on a1 is over the height limit"
+  expect complaint(() => { _ = Game.set_up(tiny, "w w") })
+    == "white has more pieces than the rules give"
+  expect complaint(() => { _ = Game.new(tiny).solve(6) })
+    == "play can reach more positions than the limit of 6"
+
+  solution = Game.new(tiny).solve(7)
+  expect complaint(() => { _ = solution.answer(Game.set_up(tiny, "w b", :black)) })
+    == "play can't reach that position from the one that was solved"
+  expect complaint(() => { _ = solution.answer(Game.new(Rules { ..tiny, pieces: 2 })) })
+    == "the solution is for a game with other rules"
+}
+
 test "a game that's over is one position" {
   over = Game.set_up(Rules { ..tiny, goal: :captures(1) }, ". w", each(Player.all), [0, 1])
   solution = over.solve(1)

@@ -2,7 +2,25 @@
 // where two games are almost alike, so this compares each small change to a start with every other.
 import random
 import towers { Board, Game, HeightLimit, Move, Overflow, Player, Rules, Undo }
-import ./helpers { play, rules_of }
+import ./helpers { counts, play, rules_of, sketch }
+
+test "an Undo fits a copy or a replay of its game, but not the same position reached another way" {
+  rules = rules_of(3, 1, 2, 1, 1, :captured, :last_move)
+  var game = Game.new(rules), replayed = Game.new(rules)
+  for name in ["a1", "b1"] { _ = play(edit game, name) }
+  undo = play(edit game, "a1>")
+  for name in ["a1", "b1", "a1>"] { _ = play(edit replayed, name) }
+
+  var other = each(copy game, copy replayed)
+  other.unmake(undo)
+  expect sketch(other) == "w b ." and other.turn == :white
+  expect counts(other, :white) == (1, 1, 0) and counts(other, :black) == (1, 1, 0)
+  expect sketch(game) == ". w ."
+
+  var shortcut = Game.set_up(rules, "w b .")
+  _ = play(edit shortcut, "a1>")
+  expect shortcut.is_same_position(game) and not shortcut.is_latest(undo)
+}
 
 // The cells of an 8 by 8 diagram are by square. The first is always empty, to place a piece on.
 data Start {
