@@ -3,8 +3,9 @@
 // An inline function's guards are proved again in each caller, and a long one runs out of search.
 // So whatever an importer inlines leaves its arithmetic and loops to plain functions, which are
 // proved once, here. Those are kept small enough that the compiler still merges them into callers.
-part diagram, finishing, judging, keys, line, listing, outcome, outlook, overflow, play, search
-part solving, soon, soundness, threats
+part diagram, history, legality, listing, making, outcome, overflow, soundness, unmaking
+part finishing, judging, line, outlook, search, soon, threats
+part keys, solving
 part proofs/batching
 part proofs/completeness
 part proofs/gains

@@ -1,4 +1,4 @@
-// What a spread does to the towers, a step at a time. Only the proofs use this, and play.stet and
+// What a spread does to the towers, a step at a time. Only the proofs use this, and making.stet and
 // overflow.stet are proved to follow it. Step 1 is the first square that pieces are dropped on.
 part proofs/spreading
 

@@ -1,0 +1,208 @@
+// Making a move.
+part of game
+
+// Whether this is the position that a legal move leads to.
+pub spec fn Game.follows(self, start: Game, move: Move) -> Bool {
+  opaque
+
+  @rules == start.rules
+    and @sides == start.sides
+    and @room == start.room
+    and @turn == start.turn.opponent()
+    and @has_true_bitboards()
+    and if move.is_placement() {
+      @towers == start.towers.with_item_at(move.square(), Tower.single(start.turn))
+        and @hands == start.hands.with_item_at(Int(start.turn), start.in_hand(start.turn) - 1)
+        and @captives == start.captives
+    } else {
+      @towers == plan_of(start, move).towers_after(move.distance())
+        and @has_overflow_of(plan_of(start, move), start)
+    }
+}
+
+pub spec fn plan_of(game: Game, move: Move) -> Spread {
+  Spread { towers: game.towers, move, height_limit: game.rules.height_limit }
+}
+
+// Makes a move, and returns what `unmake` needs to take it back. An illegal move changes nothing.
+pub inline fn Game.make(edit self, move: Move) -> Undo fails IllegalMove {
+  claim never allocates
+  claim fails == ((old self).refusal(move) is not none)
+  claim if fails { identical(self, old self) }
+  claim if (old self).is_sound() { @is_sound() and succeeds == (old self).is_legal(move) }
+  claim if (old self).is_sound() and succeeds {
+    @follows(old self, move)
+      and result.led_to(self)
+      and result.move == move
+      and result.start == old self
+  }
+
+  spec start = self
+  if @is_won() { fail :game_is_over }
+  proof spread_is_possible(start, move)
+  var undo = @undo_for(move)
+  if move.is_placement() {
+    if not @can_place(move.square()) { fail @fault_in(move) }
+    @place(move.square())
+  } else {
+    left = @left_by(move) else fail @fault_in(move)
+    undo.spills = @spread(move, undo.source, left, undo.target)
+  }
+
+  @pass_turn(undo)
+  proof move_keeps_game_sound(start, move, self)
+  undo
+}
+
+// Like `make`, for a search that knows that its moves are legal.
+inline fn Game.make_legal(edit self, move: Move) -> Undo {
+  claim if (old self).is_sound() and (old self).is_legal(move) {
+    @is_sound() and result.led_to(self) and result.move == move and result.start == old self
+  }
+
+  spec start = self
+  proof spread_is_possible(start, move)
+  var undo = @undo_for(move)
+  if move.is_placement() {
+    @place(move.square())
+  } else {
+    undo.spills = @spread(move, undo.source, undo.source.split(move.carried()).0, undo.target)
+  }
+
+  @pass_turn(undo)
+  proof move_keeps_game_sound(start, move, self)
+  undo
+}
+
+inline fn Game.pass_turn(edit self, undo: Undo) {
+  @history = mix(undo.history, undo.move.code)
+  @turn = undo.mover.opponent()
+  @is_known_open = false
+}
+
+inline fn Game.place(edit self, square: Square) {
+  claim if (old self).has_true_bitboards() and (old self).can_place(square) {
+    @has_true_bitboards()
+  }
+
+  @towers[square] = Tower.single(@turn)
+  @empty &= ~board.only(square)
+  @white_tops |= u64(Int(@turn) ^ 1) << square
+  @hands[Int(@turn)] -= 1
+}
+
+// Neither this nor `cover` branches on a top, since tops are hard to predict. An empty tower's word
+// ends like one that black tops, so white's bitboard changes just where a word's last bit does.
+inline fn Game.spread(edit self, move: Move, source: Tower, left: Tower, target: Tower) -> Spills {
+  spec plan = plan_of(old self, move)
+  spec is_fit = (old self).can_carry_out(plan)
+    and source == plan.source()
+    and left.word == source.word >> move.carried()
+    and target == plan.base(1)
+  claim if is_fit {
+    @has_spread(plan, move.distance())
+      and @has_overflow_of(plan, old self)
+      and result == spills_after(plan, move.distance())
+  }
+
+  @lift_off(move.square(), source, left)
+  proof if is_fit { first_step(plan) }
+
+  // Most spreads go one square, and need no loop.
+  if move.distance() == 1 and @room.landing(move, source, target) is some(stack) {
+    proof if is_fit { next_step(plan, 1, @rules, @room) }
+    @cover(move.target(), target, stack)
+    proof if is_fit { no_spills(plan, 1) }
+
+    return 0
+  }
+
+  @drop_all(move, source, target, proof_only(plan))
+}
+
+// Makes all of a spread's drops, once its pieces have been lifted off `source`.
+fn Game.drop_all(
+  edit self,
+  move: Move,
+  source: Tower,
+  target: Tower,
+  plan: ProofOnly<Spread>,
+) -> Spills {
+  require not move.is_placement()
+
+  spec is_fit = (old self).is_midway(plan, 0)
+    and move == plan.move
+    and source == plan.source()
+    and target == plan.base(1)
+  claim if is_fit {
+    @has_spread(plan, move.distance())
+      and @has_overflow_of(plan, old self)
+      and result == spills_after(plan, move.distance())
+  }
+
+  proof if is_fit { first_step(plan) }
+  var ray = board.advance(move.ray()), base = target
+
+  // The carried pieces wait at the high end of the word, and each drop rotates its own to the low.
+  var owners = source.word.rotate_right(move.carried()), rest = u64(move.drop_mask())
+  spec var step = 1
+  loop {
+    invariant if is_fit {
+      1 <= step <= move.distance()
+        and @has_spread(plan, step - 1)
+        and spills_after(plan, step - 1) == 0
+        and ray == move.ray_at(step)
+        and base == plan.base(step)
+        and owners == owners_after(plan, step - 1)
+        and rest == move.mask_after(step - 1)
+    }
+
+    proof if is_fit { next_step(plan, step, @rules, @room) }
+    count = rest.trailing_zeros() + 1
+    if not @room.fits(base, count) {
+      return @finish_with_overflow(
+        ray,
+        owners,
+        u8(rest),
+        proof_only(Progress { plan, steps: step - 1 }),
+      )
+    }
+
+    owners = owners.rotate_left(count)
+    @cover(board.start_of(ray), base, base.with_pieces(owners, count))
+    rest >>= count
+    proof if is_fit { no_spills(plan, step) }
+    if rest == 0 { return 0 }
+    ray = board.advance(ray)
+    base = @tower(board.start_of(ray))
+    spec step += 1
+    proof if is_fit { spread.base_is_untouched(plan, step) }
+  }
+}
+
+// Replaces `source`, which is the tower on this square, with what's left of it.
+inline fn Game.lift_off(edit self, square: Square, source: Tower, left: Tower) {
+  claim if (old self).has_true_bitboards()
+      and source == (old self).tower(square)
+      and not source.is_empty()
+      and @rules.board.has(square) {
+    @has_true_bitboards()
+  }
+
+  @towers[square] = left
+  @empty |= u64(Int(left.is_empty())) << square
+  @white_tops ^= ((left.word ^ source.word) & 1) << square
+}
+
+// Replaces `base`, which is the tower on this square, with one that isn't empty.
+inline fn Game.cover(edit self, square: Square, base: Tower, stack: Tower) {
+  claim if (old self).has_true_bitboards()
+      and base == (old self).tower(square)
+      and not stack.is_empty() {
+    @has_true_bitboards()
+  }
+
+  @towers[square] = stack
+  @empty &= ~board.only(square)
+  @white_tops ^= ((base.word ^ stack.word) & 1) << square
+}
