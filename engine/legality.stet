@@ -48,15 +48,9 @@ inline fn Game.can_place(self, square: Square) -> Bool {
   board.has(@empty, square) and @in_hand(@turn) > 0
 }
 
-inline fn Game.can_spread(self, move: Move) -> Bool { @left_by(move) is not none }
-
-// Returns what a spread would leave on its own square, or none if it can't be made.
-fn Game.left_by(self, move: Move) -> Tower? {
-  claim if @is_sound() and @is_open() and not move.is_placement() {
-    (result is not none) == @is_legal(move)
-  }
-
-  claim if result is some(left) { left.word == @tower(move.square()).word >> move.carried() }
+// This isn't inline, so that an importer doesn't have to prove its shift and its indexes again.
+fn Game.can_spread(self, move: Move) -> Bool {
+  claim if @is_sound() and @is_open() and not move.is_placement() { result == @is_legal(move) }
 
   proof board.lines_are_measured(@rules.board, move.square(), move.direction(), move.distance())
   proof tower.room_for(Tower.empty(), move.carried(), @rules.height_limit)
@@ -68,14 +62,10 @@ fn Game.left_by(self, move: Move) -> Tower? {
     (source.top() == @turn) == ((source.word ^ u64(Int(@turn))) & 1 == 0)
   }
 
-  if (source.word ^ u64(Int(@turn))) & 1 == 0
-      and source.has_at_least(move.carried())
-      and move.distance() <= @rules.board.reach_of(move.ray())
-      and @room.is_within_carry(move.carried()) {
-    source.split(move.carried()).0
-  } else {
-    none
-  }
+  (source.word ^ u64(Int(@turn))) & 1 == 0
+    and source.has_at_least(move.carried())
+    and move.distance() <= @rules.board.reach_of(move.ray())
+    and @room.is_within_carry(move.carried())
 }
 
 // Says what's wrong with a move that can't be made.

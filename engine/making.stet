@@ -45,8 +45,8 @@ pub inline fn Game.make(edit self, move: Move) -> Undo fails IllegalMove {
     if not @can_place(move.square()) { fail @fault_in(move) }
     @place(move.square())
   } else {
-    left = @left_by(move) else fail @fault_in(move)
-    undo.spills = @spread(move, undo.source, left, undo.target)
+    if not @lift_off_if_legal(move) { fail @fault_in(move) }
+    undo.spills = @drop_lifted(move, undo.source, undo.target, proof_only(plan_of(start, move)))
   }
 
   @pass_turn(undo)
@@ -66,7 +66,8 @@ inline fn Game.make_legal(edit self, move: Move) -> Undo {
   if move.is_placement() {
     @place(move.square())
   } else {
-    undo.spills = @spread(move, undo.source, undo.source.split(move.carried()).0, undo.target)
+    @lift_off(move)
+    undo.spills = @drop_lifted(move, undo.source, undo.target, proof_only(plan_of(start, move)))
   }
 
   @pass_turn(undo)
@@ -91,21 +92,52 @@ inline fn Game.place(edit self, square: Square) {
   @hands[Int(@turn)] -= 1
 }
 
+// Starts a spread, or returns false and changes nothing. This isn't inline, so that the proof that
+// the tower is tall enough for `lift_off` is found once, here, and not in each importer.
+fn Game.lift_off_if_legal(edit self, move: Move) -> Bool {
+  spec plan = plan_of(old self, move)
+  claim result == (old self).can_spread(move)
+  claim if not result { identical(self, old self) }
+  claim if result and (old self).can_carry_out(plan) { @is_midway(plan, 0) }
+
+  if not @can_spread(move) { return false }
+  @lift_off(move)
+  true
+}
+
+// Takes the pieces that a spread carries off its tower.
+//
 // Neither this nor `cover` branches on a top, since tops are hard to predict. An empty tower's word
 // ends like one that black tops, so white's bitboard changes just where a word's last bit does.
-inline fn Game.spread(edit self, move: Move, source: Tower, left: Tower, target: Tower) -> Spills {
+inline fn Game.lift_off(edit self, move: Move) {
   spec plan = plan_of(old self, move)
-  spec is_fit = (old self).can_carry_out(plan)
-    and source == plan.source()
-    and left.word == source.word >> move.carried()
-    and target == plan.base(1)
+  claim if (old self).can_carry_out(plan) { @is_midway(plan, 0) }
+
+  proof if @can_carry_out(plan) { first_step(plan) }
+  square = move.square()
+  source = @tower(square)
+  left = source.split(move.carried()).0
+  @towers[square] = left
+  @empty |= u64(Int(left.is_empty())) << square
+  @white_tops ^= ((left.word ^ source.word) & 1) << square
+}
+
+// Finishes a spread whose pieces have been lifted. `source` and `target` are the towers on its own
+// square and the next, from before the move.
+inline fn Game.drop_lifted(
+  edit self,
+  move: Move,
+  source: Tower,
+  target: Tower,
+  plan: ProofOnly<Spread>,
+) -> Spills {
+  spec is_fit = (old self).is_ready_to_drop(plan, move, source, target)
   claim if is_fit {
     @has_spread(plan, move.distance())
       and @has_overflow_of(plan, old self)
       and result == spills_after(plan, move.distance())
   }
 
-  @lift_off(move.square(), source, left)
   proof if is_fit { first_step(plan) }
 
   // Most spreads go one square, and need no loop.
@@ -117,10 +149,11 @@ inline fn Game.spread(edit self, move: Move, source: Tower, left: Tower, target:
     return 0
   }
 
-  @drop_all(move, source, target, proof_only(plan))
+  @drop_all(move, source, target, plan)
 }
 
-// Makes all of a spread's drops, once its pieces have been lifted off `source`.
+// Like `drop_lifted`, for a spread of any length, with or without overflow. This isn't inline, so
+// that an importer doesn't have to prove its loop's shifts and indexes again.
 fn Game.drop_all(
   edit self,
   move: Move,
@@ -130,10 +163,7 @@ fn Game.drop_all(
 ) -> Spills {
   require not move.is_placement()
 
-  spec is_fit = (old self).is_midway(plan, 0)
-    and move == plan.move
-    and source == plan.source()
-    and target == plan.base(1)
+  spec is_fit = (old self).is_ready_to_drop(plan, move, source, target)
   claim if is_fit {
     @has_spread(plan, move.distance())
       and @has_overflow_of(plan, old self)
@@ -178,20 +208,6 @@ fn Game.drop_all(
     spec step += 1
     proof if is_fit { spread.base_is_untouched(plan, step) }
   }
-}
-
-// Replaces `source`, which is the tower on this square, with what's left of it.
-inline fn Game.lift_off(edit self, square: Square, source: Tower, left: Tower) {
-  claim if (old self).has_true_bitboards()
-      and source == (old self).tower(square)
-      and not source.is_empty()
-      and @rules.board.has(square) {
-    @has_true_bitboards()
-  }
-
-  @towers[square] = left
-  @empty |= u64(Int(left.is_empty())) << square
-  @white_tops ^= ((left.word ^ source.word) & 1) << square
 }
 
 // Replaces `base`, which is the tower on this square, with one that isn't empty.

@@ -52,7 +52,7 @@ inline fn Game.spill_from(self, base: Tower, count: Lift) -> Tower {
   base.split(@rules.height_limit - count).0
 }
 
-// Makes the drops that `spread` has left, starting on the ray's own square.
+// Makes the drops that `drop_all` has left, starting on the ray's own square.
 simd fn Game.finish_with_overflow(
   edit self,
   first: Ray,

@@ -26,6 +26,17 @@ spec fn Game.is_midway(self, plan: Spread, steps: Int) -> Bool {
     and spills_after(plan, steps) == 0
 }
 
+// A spread's pieces have been lifted, and these are its move and its first two towers.
+spec fn Game.is_ready_to_drop(
+  self,
+  plan: Spread,
+  move: Move,
+  source: Tower,
+  target: Tower,
+) -> Bool {
+  @is_midway(plan, 0) and move == plan.move and source == plan.source() and target == plan.base(1)
+}
+
 // The source's word, rotated so that the pieces that are still carried are at its high end.
 spec fn owners_after(plan: Spread, steps: Int) -> u64 {
   opaque
