@@ -271,6 +271,7 @@ pub inline fn Game.move_count(self) -> Int {
   @count_from(placements, sources)
 }
 
+// This isn't inline, so that an importer doesn't have to prove its sums again.
 fn Game.count_from(self, placements: Squares, sources: Squares) -> Int {
   claim result
     == placement_codes(placements).size

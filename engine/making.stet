@@ -1,4 +1,8 @@
 // Making a move.
+//
+// A spread is proved to follow a plan, which is a Spread. A function's `is_as_planned` is what its
+// claim assumes: that the game and the arguments are as the plan says. It's never tested at run
+// time.
 part of game
 
 // Whether this is the position that a legal move leads to.
@@ -131,20 +135,20 @@ inline fn Game.drop_lifted(
   target: Tower,
   plan: ProofOnly<Spread>,
 ) -> Spills {
-  spec is_fit = (old self).is_ready_to_drop(plan, move, source, target)
-  claim if is_fit {
+  spec is_as_planned = (old self).is_ready_to_drop(plan, move, source, target)
+  claim if is_as_planned {
     @has_spread(plan, move.distance())
       and @has_overflow_of(plan, old self)
       and result == spills_after(plan, move.distance())
   }
 
-  proof if is_fit { first_step(plan) }
+  proof if is_as_planned { first_step(plan) }
 
   // Most spreads go one square, and need no loop.
-  if move.distance() == 1 and @room.landing(move, source, target) is some(stack) {
-    proof if is_fit { next_step(plan, 1, @rules, @room) }
+  if move.distance() == 1 and @room.tower_after_drop(move, source, target) is some(stack) {
+    proof if is_as_planned { next_step(plan, 1, @rules, @room) }
     @cover(move.target(), target, stack)
-    proof if is_fit { no_spills(plan, 1) }
+    proof if is_as_planned { no_spills(plan, 1) }
 
     return 0
   }
@@ -163,21 +167,21 @@ fn Game.drop_all(
 ) -> Spills {
   require not move.is_placement()
 
-  spec is_fit = (old self).is_ready_to_drop(plan, move, source, target)
-  claim if is_fit {
+  spec is_as_planned = (old self).is_ready_to_drop(plan, move, source, target)
+  claim if is_as_planned {
     @has_spread(plan, move.distance())
       and @has_overflow_of(plan, old self)
       and result == spills_after(plan, move.distance())
   }
 
-  proof if is_fit { first_step(plan) }
+  proof if is_as_planned { first_step(plan) }
   var ray = board.advance(move.ray()), base = target
 
   // The carried pieces wait at the high end of the word, and each drop rotates its own to the low.
   var owners = source.word.rotate_right(move.carried()), rest = u64(move.drop_mask())
   spec var step = 1
   loop {
-    invariant if is_fit {
+    invariant if is_as_planned {
       1 <= step <= move.distance()
         and @has_spread(plan, step - 1)
         and spills_after(plan, step - 1) == 0
@@ -187,7 +191,7 @@ fn Game.drop_all(
         and rest == move.mask_after(step - 1)
     }
 
-    proof if is_fit { next_step(plan, step, @rules, @room) }
+    proof if is_as_planned { next_step(plan, step, @rules, @room) }
     count = rest.trailing_zeros() + 1
     if not @room.fits(base, count) {
       return @finish_with_overflow(
@@ -201,12 +205,12 @@ fn Game.drop_all(
     owners = owners.rotate_left(count)
     @cover(board.start_of(ray), base, base.with_pieces(owners, count))
     rest >>= count
-    proof if is_fit { no_spills(plan, step) }
+    proof if is_as_planned { no_spills(plan, step) }
     if rest == 0 { return 0 }
     ray = board.advance(ray)
     base = @tower(board.start_of(ray))
     spec step += 1
-    proof if is_fit { spread.base_is_untouched(plan, step) }
+    proof if is_as_planned { spread.base_is_untouched(plan, step) }
   }
 }
 

@@ -151,14 +151,14 @@ inline fn Game.reach_of_rest(self, move: Move) -> Squares {
 
 // The squares that a legal spread gains, and those that its new towers could then be spread to.
 inline fn Game.reach_after_spread(self, move: Move) -> (Squares, Squares) {
-  spec is_fit = plan_of(self, move).is_possible()
-  claim if is_fit { @has_reach_after(move, move.distance(), result.0, result.1) }
+  spec is_possible = plan_of(self, move).is_possible()
+  claim if is_possible { @has_reach_after(move, move.distance(), result.0, result.1) }
 
   var gained: Squares = 0, onward: Squares = 0
   @each_landing(move, (passed, square, count, is_own) => {
-    invariant if is_fit { @has_reach_after(move, passed, gained, onward) }
+    invariant if is_possible { @has_reach_after(move, passed, gained, onward) }
 
-    proof if is_fit { reach_grows(self, move, passed + 1, gained, onward) }
+    proof if is_possible { reach_grows(self, move, passed + 1, gained, onward) }
     if is_own {
       gained |= board.only(square)
       onward |= @reach_after_drop(square, count)

@@ -38,8 +38,9 @@ inline fn Room.fits(self, base: Tower, count: Lift) -> Bool {
   base.word <= @words[count]
 }
 
-// Returns `target` with all the pieces that a move lifts off `source`, if they fit on it.
-fn Room.landing(self, move: Move, source: Tower, target: Tower) -> Tower? {
+// Returns `target` with all the pieces that a move lifts off `source`, if they fit on it. This
+// isn't inline, so that an importer doesn't have to prove again that they stay within the word.
+fn Room.tower_after_drop(self, move: Move, source: Tower, target: Tower) -> Tower? {
   count = move.carried()
   if @fits(target, count) { target.with_pieces(source.word, count) } else { none }
 }
@@ -62,11 +63,11 @@ simd fn Game.finish_with_overflow(
 ) -> Spills {
   spec plan = progress.plan
   spec move = plan.move
-  spec is_fit = (old self).is_midway(plan, progress.steps)
+  spec is_as_planned = (old self).is_midway(plan, progress.steps)
     and first == move.ray_at(progress.steps + 1)
     and carried == owners_after(plan, progress.steps)
     and mask == move.mask_after(progress.steps)
-  claim if is_fit {
+  claim if is_as_planned {
     @has_spread(plan, move.distance())
       and @has_overflow_of(plan, old self)
       and result == spills_after(plan, move.distance())
@@ -74,26 +75,26 @@ simd fn Game.finish_with_overflow(
 
   var spills: Spills = 0, ray = first, owners = carried, rest = u64(mask), lost = [0; 2]
   spec var steps = progress.steps
-  proof if is_fit { no_spills(plan, steps) }
+  proof if is_as_planned { no_spills(plan, steps) }
   while rest != 0 {
     invariant rest < 256
-    invariant if is_fit {
+    invariant if is_as_planned {
       0 <= steps <= move.distance() and rest == move.mask_after(steps)
     }
 
-    invariant if is_fit {
+    invariant if is_as_planned {
       ray == move.ray_at(steps + 1) and owners == owners_after(plan, steps)
     }
 
-    invariant if is_fit { @has_spread(plan, steps) }
-    invariant if is_fit { spills == spills_after(plan, steps) }
-    invariant if is_fit {
+    invariant if is_as_planned { @has_spread(plan, steps) }
+    invariant if is_as_planned { spills == spills_after(plan, steps) }
+    invariant if is_as_planned {
       lost[0] == plan.lost(steps, :white) and lost[1] == plan.lost(steps, :black)
     }
 
-    proof if is_fit { drops_are_left(move, steps) }
+    proof if is_as_planned { drops_are_left(move, steps) }
     spec steps += 1
-    proof if is_fit { next_step(plan, steps, @rules, @room) }
+    proof if is_as_planned { next_step(plan, steps, @rules, @room) }
     count = rest.trailing_zeros() + 1
     square = board.start_of(ray)
     base = @tower(square)
@@ -112,7 +113,7 @@ simd fn Game.finish_with_overflow(
     rest >>= count
   }
 
-  proof if is_fit { drops_are_left(move, steps) }
+  proof if is_as_planned { drops_are_left(move, steps) }
   for index, edit pieces in @pool() { pieces += u32(lost[index]) }
   spills
 }
@@ -121,11 +122,11 @@ simd fn Game.finish_with_overflow(
 // target's tower has already been restored whole.
 simd fn Game.put_back(edit self, move: Move, spills: Spills, plan: ProofOnly<Spread>) {
   spec distance = move.distance()
-  spec is_fit = plan.is_possible()
+  spec is_as_planned = plan.is_possible()
     and move == plan.move
     and spills == spills_after(plan, distance)
     and is_undone(old @towers, plan, distance, distance)
-  claim if is_fit {
+  claim if is_as_planned {
     @towers == plan.towers and (old self).has_overflow_of(plan, self)
   }
 
@@ -133,18 +134,18 @@ simd fn Game.put_back(edit self, move: Move, spills: Spills, plan: ProofOnly<Spr
   var rest = spills, square = move.square() + move.distance() * step, lost = [0; 2]
   spec var steps = distance
   while rest != 0 {
-    invariant if is_fit { 0 <= steps <= distance and rest == spills_after(plan, steps) }
-    invariant if is_fit { square == move.square() + steps * step }
-    invariant if is_fit { is_undone(@towers, plan, distance, steps) }
-    invariant if is_fit {
+    invariant if is_as_planned { 0 <= steps <= distance and rest == spills_after(plan, steps) }
+    invariant if is_as_planned { square == move.square() + steps * step }
+    invariant if is_as_planned { is_undone(@towers, plan, distance, steps) }
+    invariant if is_as_planned {
       lost[0] + plan.lost(steps, :white) == plan.lost(distance, :white)
     }
 
-    invariant if is_fit {
+    invariant if is_as_planned {
       lost[1] + plan.lost(steps, :black) == plan.lost(distance, :black)
     }
 
-    proof if is_fit { putting_back(plan, @towers, steps) }
+    proof if is_as_planned { putting_back(plan, @towers, steps) }
     if tower.of_word(rest % (1 << spill_bits)) is some(spill) {
       if square != move.target() { @towers[square] = @tower(square).on_top_of(spill) }
       lost = [lost[0] + spill.count(:white), lost[1] + spill.count(:black)]
@@ -155,7 +156,7 @@ simd fn Game.put_back(edit self, move: Move, spills: Spills, plan: ProofOnly<Spr
     spec steps -= 1
   }
 
-  proof if is_fit { undoing_ends(plan, @towers, steps) }
+  proof if is_as_planned { undoing_ends(plan, @towers, steps) }
   for index, edit pieces in @pool() { pieces -= u32(lost[index]) }
 }
 

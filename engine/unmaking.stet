@@ -93,27 +93,28 @@ pub spec fn Game.is_back_at(self, start: Game) -> Bool {
   self == Game { ..start, is_known_open: true }
 }
 
-// Takes a spread's pieces back off the towers past its target.
+// Takes a spread's pieces back off the towers past its target. This isn't inline, so that an
+// importer doesn't have to prove its loop's shifts again.
 fn Game.pick_up(edit self, move: Move, plan: ProofOnly<Spread>) {
-  spec is_fit =
+  spec is_as_planned =
     plan.is_possible() and move == plan.move and is_undone(old @towers, plan, 1, move.distance())
-  claim if is_fit { is_undone(@towers, plan, move.distance(), move.distance()) }
+  claim if is_as_planned { is_undone(@towers, plan, move.distance(), move.distance()) }
 
   var ray = board.advance(move.ray()), rest = drops.without_first(move.drop_mask())
   spec var steps = 1
-  proof if is_fit { first_step(plan) }
+  proof if is_as_planned { first_step(plan) }
 
   while rest != 0 {
-    invariant if is_fit {
+    invariant if is_as_planned {
       1 <= steps <= move.distance() and rest == move.mask_after(steps)
     }
 
-    invariant if is_fit { ray == move.ray_at(steps) }
-    invariant if is_fit { is_undone(@towers, plan, steps, move.distance()) }
+    invariant if is_as_planned { ray == move.ray_at(steps) }
+    invariant if is_as_planned { is_undone(@towers, plan, steps, move.distance()) }
 
-    proof if is_fit { drops_are_left(move, steps) }
+    proof if is_as_planned { drops_are_left(move, steps) }
     spec steps += 1
-    proof if is_fit { picking_up(plan, @towers, steps) }
+    proof if is_as_planned { picking_up(plan, @towers, steps) }
     count = rest.trailing_zeros() + 1
     ray = board.advance(ray)
     edit stack = @towers[board.start_of(ray)]
@@ -121,7 +122,7 @@ fn Game.pick_up(edit self, move: Move, plan: ProofOnly<Spread>) {
     rest >>= count
   }
 
-  proof if is_fit { drops_are_left(move, steps) }
+  proof if is_as_planned { drops_are_left(move, steps) }
 }
 
 // The latest move's own Undo never gets here.
