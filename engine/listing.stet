@@ -249,8 +249,10 @@ pub inline fn Moves.first(self) -> Move? {
   @get(0)
 }
 
-// A tower has fewer than 1,024. The counts claim a bound so that their callers' sums need no guard.
-const max_spreads = 64 * 1024
+// Loose bounds on the spreads of one tower, and of a whole board. The counts claim a bound so that
+// their callers' sums need no guard.
+const max_tower_spreads = 1024
+const max_spreads = 64 * max_tower_spreads
 
 // Counts the moves that are left, without listing them.
 pub fn Moves.count(self) -> Int {
@@ -295,7 +297,7 @@ inline fn count_spreads(
 
   var count = 0, rest = sources
   while board.pop_square(edit rest) is some(from) {
-    invariant 0 <= count <= 1024 * (64 - rest.count_ones())
+    invariant 0 <= count <= max_tower_spreads * (64 - rest.count_ones())
     invariant count + spread_codes(towers, reaches, carry_limit, rest).size == all.size
 
     count += spread_count(reaches, from, lift_of(towers[from], carry_limit))

@@ -11,8 +11,8 @@ pub Move is Equal
 // Puts a piece from the hand on an empty square.
 pub inline fn Move.place(square: Square) -> Move { Move { code: u16(square) << 10 } }
 
-// Lifts pieces off a tower, and leaves drops[0] of them on the next square, drops[1] on the one
-// after, and so on. It's none unless the drops are all positive, and come to between 1 and 8.
+// Lifts pieces off a tower, and leaves counts[0] of them on the next square, counts[1] on the one
+// after, and so on. It's none unless the counts are all positive, and come to between 1 and 8.
 pub fn Move.spread(from: Square, direction: Direction, counts: [Int]) -> Move? {
   claim if result is some(move) { move.is_well_formed() }
 

@@ -28,10 +28,10 @@ spec fn are_within_limits(towers: [Tower; 64], rules: Rules) -> Bool {
 }
 
 spec fn Game.has_true_bitboards(self) -> Bool {
-  are_mirrored(@towers, @rules.board.squares, @empty, @white_tops)
+  are_bitboards_of(@towers, @rules.board.squares, @empty, @white_tops)
 }
 
-spec fn are_mirrored(
+spec fn are_bitboards_of(
   towers: [Tower; 64],
   squares: Squares,
   empty: Squares,

@@ -1,5 +1,5 @@
-// The game as SPEC.md and NOTES.md word it, with a list for each tower. It shares only names and
-// settings with the package, and calls none of its code.
+// The game as README.md words it, with a list for each tower. It shares only names and settings
+// with the package, and calls none of its code.
 import towers { Direction, Goal, Overflow, Player }
 
 // A column and a row.

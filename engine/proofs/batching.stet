@@ -87,7 +87,8 @@ proof fn spreads_are_few(
   limit: CarryLimit,
   sources: Squares,
 ) {
-  claim spread_codes(towers, reaches, limit, sources).size <= 1024 * sources.count_ones()
+  claim spread_codes(towers, reaches, limit, sources).size
+    <= max_tower_spreads * sources.count_ones()
   decreases sources
 
   clearing_a_bit(sources)
