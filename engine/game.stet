@@ -1,11 +1,22 @@
 // A game in progress. It's one plain value with no heap memory, so it's cheap to copy.
 //
+// To learn how moves are played, begin with making.stet. For the search, begin with
+// search/forced_win.stet, and for solving, with solving.stet. The lemmas are in proofs/.
+//
 // An inline function's guards are proved again in each caller, and a long one runs out of search.
 // So whatever an importer inlines leaves its arithmetic and loops to plain functions, which are
 // proved once, here. Those are kept small enough that the compiler still merges them into callers.
 part diagram, history, legality, listing, making, outcome, overflow, soundness, unmaking
-part finishing, judging, line, outlook, search, soon, threats
 part keys, solving
+part search/forced_win
+part search/judging
+part search/line
+part search/outlook
+part search/previews
+part search/threats
+part search/trying
+part search/win_at_once
+part search/win_in_three
 part proofs/batching
 part proofs/completeness
 part proofs/gains

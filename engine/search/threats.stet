@@ -1,8 +1,6 @@
 // Threats to finish a road, and the few moves that can stop one.
 part of game
 
-const everywhere: Squares = u64.max_value()
-
 // Returns a move that would win at once if it were the opponent's turn, in a game that isn't over.
 inline fn Game.threat(edit self) -> Move? {
   @turn = @turn.opponent()

@@ -2,6 +2,14 @@
 //
 // A move is only passed over where it's certain to fail, and nothing is looked up by a hash, so the
 // answers are exact. The order in which moves are tried below the root only affects the time.
+//
+// Begin here to read the search. `can_force` is the attacker's turn and `can_last` the defender's,
+// and each leads to the other. The rest of this folder is best read in this order:
+// - trying.stet has `first_move`, the loop over a position's moves that all the others use.
+// - win_at_once.stet and win_in_three.stet are the shortcuts for the last one and three plies.
+// - threats.stet and outlook.stet narrow down the moves of a road game.
+// - previews.stet tells those four what a spread would do.
+// - line.stet and judging.stet put the search to its other uses, `winning_line` and `judge`.
 part of game
 
 // A ply is one move by either player. Against the best defense, the game lasts `plies` of them,
@@ -41,15 +49,6 @@ fn Game.quickest_win(self, max_plies: u8) -> ForcedWin? {
 // The move that was last found to be good, for each number of plies left. Positions at one depth
 // are much alike, so it's often good again.
 type Killers = [Move; 256]
-
-// A search takes a step for each move that it makes, as well as those that `first_move` counts.
-inline fn Game.try_move(edit self, move: Move) -> Undo {
-  Work.spend(1)
-  @make_legal(move)
-}
-
-// Pays for a loop over the towers that the player to move could spread.
-inline fn Game.spend_on_towers(self) { Work.spend(@sources(@turn).count_ones()) }
 
 // Whether the player to move can force a win within `plies`, in a game that isn't over.
 fn Game.can_force(edit self, plies: u8, edit killers: Killers) -> Bool {
