@@ -29,7 +29,7 @@ pub fn Game.forced_win(self, max_plies: u8) -> ForcedWin? {
 
 fn Game.quickest_win(self, max_plies: u8) -> ForcedWin? {
   if max_plies == 0 or @winner() is not none { return none }
-  var game = copy self, killers: Killers = [Move.place(0); 256]
+  var game = copy self, killers = starting_killers()
   if game.winning_move() is some(move) { return ForcedWin { move, plies: 1 } }
 
   // A win of an even length is rare, so it's only looked for once there's one that's a ply longer.
@@ -49,6 +49,11 @@ fn Game.quickest_win(self, max_plies: u8) -> ForcedWin? {
 // The move that was last found to be good, for each number of plies left. Positions at one depth
 // are much alike, so it's often good again.
 type Killers = [Move; 256]
+
+// A killer is only a guess at what to try first, and it's only made if `refusal` accepts it. So a1
+// is safe to start with, even where it's taken or a hole. Another move would give the same
+// verdicts, but in a different number of steps.
+inline fn starting_killers() -> Killers { [Move.place(0); 256] }
 
 // Whether the player to move can force a win within `plies`, in a game that isn't over.
 fn Game.can_force(edit self, plies: u8, edit killers: Killers) -> Bool {

@@ -39,7 +39,7 @@ fn Game.settle(self, edit moves: [MoveVerdict], max_plies: u8, edit budget: Budg
   claim result <= max_plies
   claim are_within(moves, result)
 
-  var game = copy self, killers: Killers = [Move.place(0); 256]
+  var game = copy self, killers = starting_killers()
   for plies in 1..=max_plies {
     invariant are_within(moves, plies - 1)
 

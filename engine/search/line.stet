@@ -11,7 +11,7 @@ pub fn Game.winning_line(self, max_plies: u8) -> List<Move>? {
 }
 
 fn Game.line_of(self, win: ForcedWin) -> List<Move> {
-  var game = copy self, killers: Killers = [Move.place(0); 256], line: List<Move> = [win.move]
+  var game = copy self, killers = starting_killers(), line: List<Move> = [win.move]
   _ = game.make_legal(win.move)
   for left in reverse 1..win.plies {
     found = if game.turn == @turn {
@@ -36,5 +36,9 @@ fn Game.quickest_attack(edit self, plies: u8, edit killers: Killers) -> Move? {
 
 fn Game.longest_defense(edit self, plies: u8, edit killers: Killers) -> Move? {
   if plies == 1 { return @moves().first() }
-  @first_parry(everywhere, (edit game, move) => game.is_lasting(move, plies - 1, edit killers))
+  @first_move(
+    everywhere,
+    (_, _) => true,
+    (edit game, move) => game.is_lasting(move, plies - 1, edit killers),
+  )
 }

@@ -44,21 +44,23 @@ fn Game.winning_move(edit self) -> Move? {
 }
 
 // The opponent has a move unless pieces land on all of `escapes`. The other three say what might
-// reach the goal: a placement on one of `closing`, some spreads as `first_move` describes them, and
-// then one of those. They may pass a move that doesn't reach it, but never turn down one that does.
+// reach the goal: a placement on one of `closing`, a group of spreads as `first_move` describes
+// them, and then one move of that group. They may pass a move that doesn't reach it, but never turn
+// down one that does.
 inline fn Game.first_win(
   edit self,
   escapes: Squares,
   closing: Squares,
-  could_reach_goal: fn(Tower, Squares) -> Bool,
-  could_be_goal: fn(Game, Move) -> Bool,
+  could_group_reach_goal: fn(Tower, Squares) -> Bool,
+  could_move_reach_goal: fn(Game, Move) -> Bool,
 ) -> Move? {
   @first_move(
     if escapes.count_ones() > 1 { closing } else { everywhere },
-    (lifted, landing) => escapes & ~landing == 0 or could_reach_goal(lifted, landing),
+    (lifted, landing) => escapes & ~landing == 0 or could_group_reach_goal(lifted, landing),
     (edit game, move) => {
       could_trap = escapes & ~move.landing() == 0
-      (move.is_placement() or could_trap or could_be_goal(game, move)) and game.wins_at_once(move)
+      (move.is_placement() or could_trap or could_move_reach_goal(game, move))
+        and game.wins_at_once(move)
     },
   )
 }
