@@ -1,13 +1,9 @@
 // Times the engine on a few kinds of game. The counts that it prints are the same on every run.
 import random
-import towers { Board, Game, Goal, Overflow, Rules }
+import towers { Board, Game, Rules }
+import /tests/helpers { rules_of }
 
 const positions_per_search = 200
-
-fn rules_for(side: towers.Side, pieces: u32, overflow: Overflow, goal: Goal) -> Rules {
-  board = Board.rectangle(side, side)
-  Rules { board, pieces, carry_limit: side, height_limit: side, overflow, goal }
-}
 
 // Makes and unmakes every sequence of moves up to a depth, and returns how many moves that took.
 fn walk(edit game: Game, depth: Int) -> Int {
@@ -56,10 +52,10 @@ fn time_search(title: Str, rules: Rules, opening_plies: Int, max_plies: u8) {
 }
 
 fn main() {
-  roads = rules_for(5, 21, :returned, :road)
-  captures = rules_for(4, 14, :captured, :captures(4))
-  last_move = rules_for(4, 7, :captured, :last_move)
-  largest = Rules { ..rules_for(8, 64 * 63, :captured, :last_move), height_limit: 63 }
+  roads = rules_of(Board.rectangle(5, 5), 21, 5, 5, :returned, :road)
+  captures = rules_of(Board.rectangle(4, 4), 14, 4, 4, :captured, :captures(4))
+  last_move = rules_of(Board.rectangle(4, 4), 7, 4, 4, :captured, :last_move)
+  largest = rules_of(Board.rectangle(8, 8), 64 * 63, 8, 63, :captured, :last_move)
   full_row = "{"wb".repeat(31)}w {"bw".repeat(31)}b ".repeat(4)
 
   var rng = random.new(1)

@@ -1,3 +1,4 @@
+import /tests/helpers { board_of }
 import ./board { square_name }
 
 // The names of the squares as they're laid out in the mirror, from the top row down.
@@ -28,21 +29,17 @@ test "a rectangle has three mirrors, and a square one has seven" {
   expect mirrors.size == if columns == rows { 7 } else { 3 }
 }
 
-fn mirrors_of_drawing(drawing: Str) -> List<Mirror> {
-  mirrors_of(Board.parse(drawing.replace("/", "\n")))
-}
-
 test "a board with holes has just the mirrors that take each hole to a hole" {
-  expect mirrors_of_drawing(". . . / . # . / . . .").size == 7
-  expect mirrors_of_drawing(". # . / . . .") == [:left_to_right]
-  expect mirrors_of_drawing(". . # / . . . / . . .") == [:rising_diagonal]
-  expect mirrors_of_drawing("# . . / . . . / . . #")
+  expect mirrors_of(board_of(". . . / . # . / . . .")).size == 7
+  expect mirrors_of(board_of(". # . / . . .")) == [:left_to_right]
+  expect mirrors_of(board_of(". . # / . . . / . . .")) == [:rising_diagonal]
+  expect mirrors_of(board_of("# . . / . . . / . . #"))
     == [:half_turn, :rising_diagonal, :falling_diagonal]
-  expect mirrors_of_drawing(". # . . / . . . # / # . . . / . . # .")
+  expect mirrors_of(board_of(". # . . / . . . # / # . . . / . . # ."))
     == [:half_turn, :clockwise, :counterclockwise]
-  expect mirrors_of_drawing("# . . / . . .").is_empty()
+  expect mirrors_of(board_of("# . . / . . .")).is_empty()
 }
 
 test "a side that's all holes is still part of the board" {
-  expect mirrors_of_drawing(". . # / . . #") == [:top_to_bottom]
+  expect mirrors_of(board_of(". . # / . . #")) == [:top_to_bottom]
 }

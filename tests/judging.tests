@@ -1,15 +1,15 @@
 import random
-import towers { ForcedWin, Game, Judgment }
+import towers { Board, ForcedWin, Game, Judgment }
 import ./helpers { play, rules_of, settled, summary }
 import ./plain_judge { plain_verdicts }
 import ./variants { played_game, random_game }
 
 fn buried_road() -> Game {
-  Game.set_up(rules_of(3, 3, 6, 3, 3, :captured, :road), ". . .\nwww b .\n. . b")
+  Game.set_up(rules_of(Board.rectangle(3, 3), 6, 3, 3, :captured, :road), ". . .\nwww b .\n. . b")
 }
 
 fn risky_road() -> Game {
-  rules = rules_of(3, 3, 4, 2, 2, :captured, :road)
+  rules = rules_of(Board.rectangle(3, 3), 4, 2, 2, :captured, :road)
   Game.set_up(rules, "b bw wb\n. . .\n. . w", captured: [1, 1])
 }
 
@@ -56,7 +56,7 @@ test "a puzzle's verdicts take a fixed number of steps at each depth" {
 }
 
 test "a game to the last move is judged in a fixed number of steps" {
-  game = Game.new(rules_of(3, 2, 2, 2, 2, :captured, :last_move))
+  game = Game.new(rules_of(Board.rectangle(3, 2), 2, 2, 2, :captured, :last_move))
   (nine, ten) = (game.judge(9), game.judge(10))
   expect (nine.steps, ten.steps) == (64_281, 88_524)
   expect nine.answer.moves.size == 6 and settled(nine.answer) == ["b1: win in 9", "b2: win in 9"]
@@ -67,7 +67,7 @@ test "a game to the last move is judged in a fixed number of steps" {
 }
 
 test "a game of captures is judged in a fixed number of steps" {
-  judgment = Game.new(rules_of(3, 3, 3, 2, 2, :captured, :captures(2))).judge(7)
+  judgment = Game.new(rules_of(Board.rectangle(3, 3), 3, 2, 2, :captured, :captures(2))).judge(7)
   expect judgment.steps == 46_385
   expect judgment.answer.moves.size == 9 and settled(judgment.answer).is_empty()
 }
@@ -112,7 +112,7 @@ test "judging agrees with trying every move, and with the forced win" (seed: u64
 
 test "a limit on the work stops a search that would never end" {
   set_time_limit(120s)
-  game = Game.new(rules_of(8, 8, 50, 8, 12, :returned, :road))
+  game = Game.new(rules_of(Board.rectangle(8, 8), 50, 8, 12, :returned, :road))
   judgment = game.judge(255, max_steps: 1_000_000)
   expect judgment.answer.moves.size == 64 and settled(judgment.answer).is_empty()
   expect 2 <= judgment.depth <= 10 and judgment.steps <= 1_000_000
@@ -123,7 +123,7 @@ test "a limit on the work stops a search that would never end" {
 }
 
 test "once every move is settled, greater depths take no work" {
-  game = Game.new(rules_of(2, 1, 1, 1, 1, :captured, :last_move))
+  game = Game.new(rules_of(Board.rectangle(2, 1), 1, 1, 1, :captured, :last_move))
   steps = game.judge(3).steps
   deepest = game.judge(255, max_steps: steps)
   expect (deepest.depth, deepest.steps) == (255, steps)

@@ -2,11 +2,9 @@
 import random
 import towers { Board, Game, Rules, TooManyPositions }
 import ./audit/solved { solve_fully }
-import ./helpers { play, rules_of, settled, summary, totals }
+import ./helpers { play, rules_of, settled, summary, tiny, totals }
 import ./plain_mirrors { plain_images, shared_name }
 import ./variants { played_game, random_game }
-
-const tiny = rules_of(2, 1, 1, 1, 1, :captured, :last_move)
 
 test "mirror images count once toward the limit, but only if that's asked for" {
   game = Game.new(tiny)
@@ -22,14 +20,14 @@ test "mirror images count once toward the limit, but only if that's asked for" {
 }
 
 test "a square board's turns and diagonal flips count once too" {
-  game = Game.new(rules_of(2, 2, 2, 2, 2, :returned, :last_move))
+  game = Game.new(rules_of(Board.rectangle(2, 2), 2, 2, 2, :returned, :last_move))
   solution = game.solve(1000, count_mirrors_once: true)
   expect totals(solution) == (74, 13, 13, 48)
   expect settled(solution.answer(game)) == ["a1: draw", "b1: draw", "a2: draw", "b2: draw"]
 }
 
 test "moves that mirror each other are all listed, and the first is the best" {
-  game = Game.new(rules_of(3, 2, 2, 2, 2, :captured, :last_move))
+  game = Game.new(rules_of(Board.rectangle(3, 2), 2, 2, 2, :captured, :last_move))
   solution = game.solve(1000, count_mirrors_once: true)
   expect totals(solution) == (613, 304, 303, 6)
   expect summary(solution.answer(game)) == "win in 9 by b1"

@@ -1,7 +1,5 @@
 import towers { Board, Game, Player, Rules }
-import ./helpers { move_named, play, row_rules, rules_of, summary }
-
-const roads = Rules { ..row_rules(3), board: Board.rectangle(3, 3), goal: :road }
+import ./helpers { game_of, move_named, play, roads, row_rules, rules_of, summary }
 
 test "a player who can't move has lost" {
   var game = Game.set_up(Rules { ..row_rules(3), pieces: 1 }, "w b .")
@@ -60,13 +58,17 @@ test "captures count against a piece's owner, whoever made the move" {
 }
 
 test "where both roads are set up, the player who isn't to move has won" {
-  rules = rules_of(3, 3, 6, 3, 3, :captured, :road)
+  rules = rules_of(Board.rectangle(3, 3), 6, 3, 3, :captured, :road)
   turn = each(Player.all)
   expect Game.set_up(rules, "w w w\n. . .\nb b b", turn).winner() == turn.opponent()
 }
 
 test "a goal of captures can be set up as reached, even where overflow is returned" {
-  game = Game.set_up(rules_of(3, 1, 3, 3, 3, :returned, :captures(2)), "w b .", captured: [0, 2])
+  game = Game.set_up(
+    rules_of(Board.rectangle(3, 1), 3, 3, 3, :returned, :captures(2)),
+    "w b .",
+    captured: [0, 2],
+  )
   expect game.winner() == :white and game.moves().list().is_empty()
   expect game.refusal(move_named("c1"))?.text() == "a player has already reached the goal"
 
@@ -75,7 +77,11 @@ test "a goal of captures can be set up as reached, even where overflow is return
 }
 
 test "a player who has lost by having no move is still told what's wrong with each" {
-  game = Game.set_up(rules_of(3, 1, 1, 1, 1, :captured, :last_move), "b . .", captured: [1, 0])
+  game = Game.set_up(
+    rules_of(Board.rectangle(3, 1), 1, 1, 1, :captured, :last_move),
+    "b . .",
+    captured: [1, 0],
+  )
   expect game.winner() == :black
   for (name, reason) in [
     ("b1", "the player has no pieces in hand"),
@@ -87,9 +93,7 @@ test "a player who has lost by having no move is still told what's wrong with ea
 }
 
 test "a road can't end on a side that's all holes" {
-  rules = Rules { ..rules_of(3, 2, 6, 3, 3, :captured, :road), board: Board.parse(". . #\n. . #") }
-
-  game = Game.set_up(rules, ". . #\nw w #")
+  game = game_of(". . # / w w #", 6, 3, 3, :captured, :road)
   expect game.winner() is none
   expect game.moves().map(move => move.text()) == ["a2", "b2", "a1+", "a1>", "b1+", "b1<"]
   expect game.forced_win(3) == towers.ForcedWin { move: move_named("a2"), plies: 1 }

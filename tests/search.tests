@@ -1,11 +1,9 @@
 import random
-import towers { Board, Game, Overflow, Player, Rules }
-import ./helpers { row_rules }
+import towers { Game, Player, Rules }
+import ./helpers { game_of, roads, row_rules }
 import ./model { Model }
 import ./plain_search { plain_forced_win, plain_winning_line }
 import ./variants { move_for, played_game, random_game }
-
-const roads = Rules { ..row_rules(3), board: Board.rectangle(3, 3), goal: :road }
 
 fn line_of(game: Game, max_plies: u8) -> Text? {
   (try game.winning_line(max_plies)).map(move => move.text()).join(" ")
@@ -28,56 +26,38 @@ test "there's no win in no moves, or in a game that's over" {
   expect Game.set_up(roads, "w w w\n. . .\n. . .", each(Player.all)).forced_win(255) is none
 }
 
-// The win within three plies in a road game, whose diagram has a slash between rows.
-fn quick_road(
-  sketch: Str,
-  turn: Player,
-  pieces: u32,
-  carry_limit: Int,
-  height_limit: Int,
-  overflow: Overflow,
-) -> Text? {
-  diagram = sketch.replace("/", "\n")
-  drawing = diagram.lines()
-    .map(row => row.words().map(cell => if cell == "#" { "#" } else { "." }).join(" "))
-  rules = Rules {
-    board: Board.parse(drawing.join("\n")),
-    pieces,
-    carry_limit,
-    height_limit,
-    overflow,
-    goal: :road,
-  }
-
-  game = Game.set_up(rules, diagram, turn)
+// The first move of a win within three plies, on which the plain search has to agree.
+fn quick_win(game: Game) -> Text? {
   expect game.forced_win(3) == plain_forced_win(game, 3)
   (try game.forced_win(3)).move.text()
 }
 
 test "a move can threaten a road by returning a piece to an empty hand" {
-  expect quick_road(". b w w/w . b w/w b . ./w . b w", :white, 7, 1, 1, :returned) == "c4>"
+  expect quick_win(game_of(". b w w/w . b w/w b . ./w . b w", 7, 1, 1, :returned, :road)) == "c4>"
 }
 
 // Random games seldom reach these, and each is missed if one part of the outlook is left out.
 test "a threat can be any pair of moves that makes a road" {
   // The piece that's placed or moved then steps again.
-  expect quick_road("bw wb w/. . ./b # b", :white, 7, 1, 2, :returned) == "b2"
-  expect quick_road("w . . ./. . w b/w . b w", :white, 4, 2, 1, :returned) == "c2<"
+  expect quick_win(game_of("bw wb w/. . ./b # b", 7, 1, 2, :returned, :road)) == "b2"
+  expect quick_win(game_of("w . . ./. . w b/w . b w", 4, 2, 1, :returned, :road)) == "c2<"
 
   // A top piece rides on the opponent's to a square that's further off.
-  expect quick_road("wwb . bw/. . ./w . b", :white, 8, 2, 51, :captured) == "a2"
+  expect quick_win(game_of("wwb . bw/. . ./w . b", 8, 2, 51, :captured, :road)) == "a2"
 
   // A long spread is one end of the road, or the other.
-  expect quick_road(". b bb ./bw . . #/bb w . ./# . w #", :black, 6, 8, 2, :returned) == "2a2+11"
-  expect quick_road("b bb . w/. ww . b/bw . w #/w b . #", :white, 17, 3, 3, :captured) == "2b3>11"
+  expect quick_win(game_of(". b bb ./bw . . #/bb w . ./# . w #", 6, 8, 2, :returned, :road, :black))
+    == "2a2+11"
+  expect quick_win(game_of("b bb . w/. ww . b/bw . w #/w b . #", 17, 3, 3, :captured, :road))
+    == "2b3>11"
 
   // The pieces that the first move leaves behind finish it.
   wide = ". bbbbwb b bwb b b . b/w . wwb . bw w . ww/b w w bw b bbww . b/b b w wb w w wb b"
-  expect quick_road(wide, :black, 30, 2, 20, :returned) == "2b4>"
+  expect quick_win(game_of(wide, 30, 2, 20, :returned, :road, :black)) == "2b4>"
 }
 
 test "a placement can take the last square that the defender could wait on" {
-  expect quick_road("bwbwb wb #/wb . bw/# w #", :white, 14, 1, 17, :captured) == "b2"
+  expect quick_win(game_of("bwbwb wb #/wb . bw/# w #", 14, 1, 17, :captured, :road)) == "b2"
 }
 
 // The definition of a forced win, on the model.

@@ -1,10 +1,8 @@
 import random
 import towers { Board, Game, Player, Rules, TooManyPositions }
 import ./audit/solved { solve_fully }
-import ./helpers { play, rules_of, settled, summary, totals }
+import ./helpers { play, rules_of, settled, summary, tiny, totals }
 import ./variants { played_game, random_game }
-
-const tiny = rules_of(2, 1, 1, 1, 1, :captured, :last_move)
 
 test "solving fails if there are more positions than the limit" {
   limit = each(0, 1, 6)
@@ -67,7 +65,7 @@ test "a game that's over is one position" {
 }
 
 test "where overflow goes can turn a draw into a loss" {
-  endless = Game.new(rules_of(2, 2, 2, 2, 2, :returned, :last_move))
+  endless = Game.new(rules_of(Board.rectangle(2, 2), 2, 2, 2, :returned, :last_move))
   drawn = endless.solve(1000)
   expect totals(drawn) == (429, 82, 82, 265)
   expect drawn.answer(endless).moves.map(each => each.verdict) == List.filled(4, :draw)

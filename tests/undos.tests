@@ -5,7 +5,7 @@ import towers { Board, Game, HeightLimit, Move, Overflow, Player, Rules, Undo }
 import ./helpers { counts, play, rules_of, sketch }
 
 test "an Undo fits a copy or a replay of its game, but not the same position reached another way" {
-  rules = rules_of(3, 1, 2, 1, 1, :captured, :last_move)
+  rules = rules_of(Board.rectangle(3, 1), 2, 1, 1, :captured, :last_move)
   var game = Game.new(rules), replayed = Game.new(rules)
   for name in ["a1", "b1"] { _ = play(edit game, name) }
   undo = play(edit game, "a1>")
@@ -104,7 +104,7 @@ test "an Undo fits its own game, and none that started a little differently" (se
 // This is the limit that README.md gives. The second pair of towers was built to cancel the
 // first's.
 test "starts that were built to share a hash take each other's Undos" {
-  rules = rules_of(2, 2, 100, 1, 63, :captured, :last_move)
+  rules = rules_of(Board.rectangle(2, 2), 100, 1, 63, :captured, :last_move)
   stacks = [
     "wwwbbbbwwwbwbbbbbbbwbwbbbwwwbwwwbwwwwwbwbwwbbwwwwbbwbwwwwbbbbww",
     "bbwwwwbwbbwwbbbwwbbwbbbbwbwwwbwwbbbbbbwbbwbwbwwbbwbwbwbwbbbbwbw",

@@ -1,7 +1,8 @@
 // Compares searching, judging and solving with answers that are found another way, deeper and on
 // larger boards than an unoptimized test can manage. test/audit.sh and test/verdicts.sh run it.
 import random
-import towers { Board, ForcedWin, Game, Goal, MoveVerdict, Overflow, Rules, Verdict }
+import towers { ForcedWin, Game, MoveVerdict, Verdict }
+import /tests/helpers { game_of }
 import /tests/plain_judge { plain_verdicts }
 import /tests/plain_mirrors { shared_name }
 import /tests/plain_search { plain_forced_win, plain_winning_line }
@@ -65,39 +66,24 @@ fn Tally.report(self, title: Str, lengths: [Int], fewest: Int) {
   }
 }
 
-// A drawing has a slash between its rows.
-fn small_game(
-  drawing: Str,
-  pieces: u32,
-  carry_limit: Int,
-  height_limit: Int,
-  overflow: Overflow,
-  goal: Goal,
-  captured: [u32; 2] = [0, 0],
-) -> Game {
-  diagram = drawing.replace("/", "\n")
-  rules = Rules { board: Board.parse(diagram), pieces, carry_limit, height_limit, overflow, goal }
-  Game.set_up(rules, diagram, :white, captured)
-}
-
 fn small_games() -> List<Game> {
   [
-    small_game(". . ./. . .", 3, 3, 3, :captured, :last_move),
-    small_game(". . ./. . ./. . .", 3, 2, 2, :captured, :last_move),
-    small_game(". . . ./. # . ./. . . .", 2, 2, 3, :returned, :last_move),
-    small_game(". . . . .", 4, 3, 2, :captured, :captures(3)),
-    small_game(". . ./. . .", 4, 2, 2, :captured, :captures(2)),
-    small_game(". . ./. . ./. . .", 3, 2, 1, :captured, :captures(2)),
-    small_game(". . ./. # ./. . .", 3, 3, 2, :captured, :captures(1)),
-    small_game(". . . .", 5, 3, 3, :returned, :road),
-    small_game(". . ./. . ./. . .", 3, 3, 3, :returned, :road),
-    small_game("# . ./. . ./. . #", 4, 2, 2, :captured, :road),
-    small_game(". . . ./. . . ./. . . .", 3, 1, 1, :returned, :road),
+    game_of(". . ./. . .", 3, 3, 3, :captured, :last_move),
+    game_of(". . ./. . ./. . .", 3, 2, 2, :captured, :last_move),
+    game_of(". . . ./. # . ./. . . .", 2, 2, 3, :returned, :last_move),
+    game_of(". . . . .", 4, 3, 2, :captured, :captures(3)),
+    game_of(". . ./. . .", 4, 2, 2, :captured, :captures(2)),
+    game_of(". . ./. . ./. . .", 3, 2, 1, :captured, :captures(2)),
+    game_of(". . ./. # ./. . .", 3, 3, 2, :captured, :captures(1)),
+    game_of(". . . .", 5, 3, 3, :returned, :road),
+    game_of(". . ./. . ./. . .", 3, 3, 3, :returned, :road),
+    game_of("# . ./. . ./. . #", 4, 2, 2, :captured, :road),
+    game_of(". . . ./. . . ./. . . .", 3, 1, 1, :returned, :road),
 
     // Few road games have a longer win of an even length than two plies, and these do.
-    small_game(". # ./. . ./. # .", 5, 1, 3, :returned, :road, captured: [0, 3]),
-    small_game("# ./# ./. .", 5, 1, 3, :returned, :road, captured: [0, 1]),
-    small_game(". . ./# # .", 5, 1, 3, :returned, :road),
+    game_of(". # ./. . ./. # .", 5, 1, 3, :returned, :road, captured: [0, 3]),
+    game_of("# ./# ./. .", 5, 1, 3, :returned, :road, captured: [0, 1]),
+    game_of(". . ./# # .", 5, 1, 3, :returned, :road),
   ]
 }
 

@@ -1,18 +1,8 @@
 // Judging and solving at sizes that need an optimized build. test/large.sh builds and runs this.
 import random
-import towers { Answer, Board, Game, Goal, Move, Overflow, Rules, Solution, TooManyPositions }
+import towers { Answer, Board, Game, Goal, Move, Rules, Solution, TooManyPositions }
 import /tests/audit/drawn { GoalKind }
-
-fn square_rules(
-  side: towers.Side,
-  pieces: u32,
-  carry_limit: towers.CarryLimit,
-  height_limit: towers.HeightLimit,
-  overflow: Overflow,
-  goal: Goal,
-) -> Rules {
-  Rules { board: Board.rectangle(side, side), pieces, carry_limit, height_limit, overflow, goal }
-}
+import /tests/helpers { rules_of, tiny }
 
 fn check(found: Str, expected: Str) {
   Console.print(found)
@@ -27,7 +17,7 @@ fn totals(solution: Solution) -> Text {
 fn verdicts(answer: Answer) -> Text { answer.moves.map(each => "{each.verdict}").join(", ") }
 
 fn solve_captures() {
-  var game = Game.new(square_rules(3, 3, 2, 2, :captured, :captures(2)))
+  var game = Game.new(rules_of(Board.rectangle(3, 3), 3, 2, 2, :captured, :captures(2)))
   solution = game.solve(1_000_000)
   check(totals(solution), "174352 positions: 86201 white, 86203 black, 1948 draws")
 
@@ -40,8 +30,10 @@ fn solve_captures() {
 
 // Returned pieces aren't lost, so the goal plays no part.
 fn solve_a_goal_out_of_reach() {
-  captures = Game.new(square_rules(3, 3, 2, 2, :returned, :captures(2))).solve(1_000_000)
-  last_move = Game.new(square_rules(3, 3, 2, 2, :returned, :last_move)).solve(1_000_000)
+  captures =
+    Game.new(rules_of(Board.rectangle(3, 3), 3, 2, 2, :returned, :captures(2))).solve(1_000_000)
+  last_move =
+    Game.new(rules_of(Board.rectangle(3, 3), 3, 2, 2, :returned, :last_move)).solve(1_000_000)
   check("{captures.draw_count()} of {captures.position_count()} draw", "106270 of 109702 draw")
   check(totals(last_move), totals(captures))
 }
@@ -50,7 +42,7 @@ fn solve_a_goal_out_of_reach() {
 const slowest_solution = 30s
 
 fn solve_roads() {
-  game = Game.new(square_rules(3, 4, 2, 2, :returned, :road))
+  game = Game.new(rules_of(Board.rectangle(3, 3), 4, 2, 2, :returned, :road))
   start = Clock.monotonic()
   solution = game.solve(924_506)
   if Clock.monotonic() - start > slowest_solution { panic("solving took too long") }
@@ -64,12 +56,7 @@ fn solve_roads() {
 
 // Too long for 16 bits, and for a solver that goes over every position for each ply.
 fn solve_a_long_win() {
-  rules = Rules {
-    ..square_rules(1, 50_000, 1, 1, :captured, :last_move),
-    board: Board.rectangle(2, 1),
-  }
-
-  game = Game.new(rules)
+  game = Game.new(Rules { ..tiny, pieces: 50_000 })
   check(verdicts(game.solve(1_000_000).answer(game)), "win in 100001, win in 100001")
 }
 
@@ -98,7 +85,7 @@ fn opened(rules: Rules, name: Str) -> Game {
 }
 
 fn solve_a_mirrored_opening() {
-  rules = square_rules(3, 3, 2, 2, :captured, :captures(2))
+  rules = rules_of(Board.rectangle(3, 3), 3, 2, 2, :captured, :captures(2))
   solution = opened(rules, "a1").solve(1_000_000, count_mirrors_once: true)
   check(totals(solution), "23633 positions: 11681 white, 11682 black, 270 draws")
   check(
@@ -113,7 +100,7 @@ fn solve_a_mirrored_opening() {
 }
 
 fn solve_a_mirrored_puzzle() {
-  rules = square_rules(3, 4, 2, 2, :captured, :road)
+  rules = rules_of(Board.rectangle(3, 3), 4, 2, 2, :captured, :road)
   puzzle = Game.set_up(rules, "b bw wb\n. . .\n. . w", captured: [1, 1])
   solution = puzzle.solve(1_000_000, count_mirrors_once: true)
   check(totals(solution), "14460 positions: 7230 white, 7230 black, 0 draws")
@@ -132,7 +119,7 @@ fn solve_a_mirrored_puzzle() {
 
 // The option makes this about seven times as fast, so a busy machine won't reverse the two.
 fn solve_mirrored_roads() {
-  game = Game.new(square_rules(3, 4, 3, 3, :captured, :road))
+  game = Game.new(rules_of(Board.rectangle(3, 3), 4, 3, 3, :captured, :road))
   start = Clock.monotonic()
   solution = game.solve(500_000, count_mirrors_once: true)
   time = Clock.monotonic() - start
@@ -164,7 +151,7 @@ fn time_of(work: fn()) -> Duration {
 }
 
 fn judge_five_plies(edit rng: random.Rng) {
-  var game = Game.new(square_rules(5, 21, 5, 5, :returned, :road)), slowest = 0s
+  var game = Game.new(rules_of(Board.rectangle(5, 5), 21, 5, 5, :returned, :road)), slowest = 0s
   for _ in 0..100 {
     slowest = max(slowest, time_of(() => { _ = game.judge(5) }))
     undo = game.make(game.moves().get(rng.below(game.move_count())) else panic("it was counted"))
@@ -179,7 +166,7 @@ fn judge_five_plies(edit rng: random.Rng) {
 fn tallest_game(goal: Goal) -> Game {
   (white, black) = ("{"wb".repeat(31)}w ", "{"bw".repeat(31)}b ")
   two_rows = "{(white + black).repeat(4)}\n{(black + white).repeat(4)}\n"
-  Game.set_up(square_rules(8, 64 * 63, 8, 63, :captured, goal), two_rows.repeat(4))
+  Game.set_up(rules_of(Board.rectangle(8, 8), 64 * 63, 8, 63, :captured, goal), two_rows.repeat(4))
 }
 
 const timed_steps = 1_000_000
