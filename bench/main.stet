@@ -2,24 +2,9 @@
 import random
 import towers { Board, Game, Rules }
 import /tests/helpers { rules_of }
+import ./walk { walk }
 
 const positions_per_search = 200
-
-// Makes and unmakes every sequence of moves up to a depth, and returns how many moves that took.
-fn walk(edit game: Game, depth: Int) -> Int {
-  claim never allocates
-
-  var made = 0
-  for move in game.moves() {
-    undo = game.make(move)
-
-    // allow(may-not-terminate): each call has a smaller depth, and the last is 1.
-    made += if depth > 1 { 1 + walk(edit game, depth - 1) } else { 1 }
-    game.unmake(undo)
-  }
-
-  made
-}
 
 // Plays random moves, and stops short of any that would end the game.
 fn middle_game(rules: Rules, plies: Int, edit rng: random.Rng) -> Game {

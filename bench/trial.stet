@@ -4,6 +4,7 @@
 // The answers go to standard output, and are the same on every run. The times go to the log.
 import random
 import towers { Board, Game, Player, Rules, Undo }
+import ./walk { walk }
 
 const games_per_round = 10_000
 const max_game_plies = 200
@@ -76,20 +77,6 @@ fn play_games(rules: Rules, edit rng: random.Rng) -> Games {
   }
 
   games
-}
-
-// Makes and unmakes every sequence of moves up to a depth, and returns how many moves that took.
-fn walk(edit game: Game, depth: Int) -> Int {
-  var made = 0
-  for move in game.moves() {
-    undo = game.make(move)
-
-    // allow(may-not-terminate): each call has a smaller depth, and the last is 1.
-    made += if depth > 1 { 1 + walk(edit game, depth - 1) } else { 1 }
-    game.unmake(undo)
-  }
-
-  made
 }
 
 type Times { games: Duration = 0s, walks: Duration = 0s, searches: Duration = 0s }

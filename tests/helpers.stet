@@ -1,5 +1,5 @@
 // What the tests, and the programs that the scripts build, have in common.
-import towers { Answer, Board, Game, Goal, Move, Overflow, Player, Rules, Solution, Undo }
+import towers { Answer, Board, Game, Goal, Move, Overflow, Player, Rules, Solution, Undo, Verdict }
 
 pub fn rules_of(
   board: Board,
@@ -60,6 +60,8 @@ pub fn counts(game: Game, player: Player) -> (Int, Int, Int) {
   (game.on_board(player), game.in_hand(player), game.captured(player))
 }
 
+pub fn verdicts(answer: Answer) -> List<Verdict> { answer.moves.map(each => each.verdict) }
+
 // The moves that aren't open, each with its verdict.
 pub fn settled(answer: Answer) -> List<Text> {
   answer.moves.filter(each => each.verdict != :open).map(each => "{each.move}: {each.verdict}")
@@ -78,4 +80,16 @@ pub fn totals(solution: Solution) -> (Int, Int, Int, Int) {
     solution.win_count(:black),
     solution.draw_count(),
   )
+}
+
+// The best of a few runs, which a busy machine seldom spoils.
+pub fn time_of(work: fn()) -> Duration {
+  var best = 24h
+  for _ in 0..3 {
+    start = Clock.monotonic()
+    work()
+    best = min(best, Clock.monotonic() - start)
+  }
+
+  best
 }

@@ -1,7 +1,7 @@
 import random
 import towers { Board, Game, Player, Rules, TooManyPositions }
 import ./audit/solved { solve_fully }
-import ./helpers { play, rules_of, settled, summary, tiny, totals }
+import ./helpers { play, rules_of, settled, summary, tiny, totals, verdicts }
 import ./variants { played_game, random_game }
 
 test "solving fails if there are more positions than the limit" {
@@ -68,14 +68,14 @@ test "where overflow goes can turn a draw into a loss" {
   endless = Game.new(rules_of(Board.rectangle(2, 2), 2, 2, 2, :returned, :last_move))
   drawn = endless.solve(1000)
   expect totals(drawn) == (429, 82, 82, 265)
-  expect drawn.answer(endless).moves.map(each => each.verdict) == List.filled(4, :draw)
+  expect verdicts(drawn.answer(endless)) == List.filled(4, :draw)
   expect summary(drawn.answer(endless)) == "draw by a1" and drawn.answer(endless).winner() is none
-  expect endless.judge(9).answer.moves.map(each => each.verdict) == List.filled(4, :open)
+  expect verdicts(endless.judge(9).answer) == List.filled(4, :open)
 
   finite = Game.new(Rules { ..endless.rules, overflow: :captured })
   lost = finite.solve(1000)
   expect totals(lost) == (629, 312, 317, 0)
-  expect lost.answer(finite).moves.map(each => each.verdict) == List.filled(4, :loss(8))
+  expect verdicts(lost.answer(finite)) == List.filled(4, :loss(8))
   expect lost.answer(finite).winner() == :black
 
   expect drawn.answer(finite) fails :other_rules

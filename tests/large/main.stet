@@ -1,30 +1,27 @@
 // Judging and solving at sizes that need an optimized build. test/large.sh builds and runs this.
 import random
-import towers { Answer, Board, Game, Goal, Move, Rules, Solution, TooManyPositions }
+import towers { Answer, Board, Game, Goal, Rules, Solution, TooManyPositions, Verdict }
 import /tests/audit/drawn { GoalKind }
-import /tests/helpers { rules_of, tiny }
+import /tests/helpers { play, rules_of, settled, summary, time_of, tiny, totals, verdicts }
 
-fn check(found: Str, expected: Str) {
-  Console.print(found)
+fn check<T: Equal + Shown>(found: T, expected: T) {
+  Console.print("{found}")
   if found != expected { panic("that should have been: {expected}") }
 }
 
-fn totals(solution: Solution) -> Text {
-  wins = "{solution.win_count(:white)} white, {solution.win_count(:black)} black"
-  "{solution.position_count()} positions: {wins}, {solution.draw_count()} draws"
+fn check_listed(answer: Answer, line: Str) {
+  if not settled(answer).has(line) { panic("{settled(answer)} should have had {line}") }
 }
-
-fn verdicts(answer: Answer) -> Text { answer.moves.map(each => "{each.verdict}").join(", ") }
 
 fn solve_captures() {
   var game = Game.new(rules_of(Board.rectangle(3, 3), 3, 2, 2, :captured, :captures(2)))
   solution = game.solve(1_000_000)
-  check(totals(solution), "174352 positions: 86201 white, 86203 black, 1948 draws")
+  check(totals(solution), (174_352, 86_201, 86_203, 1948))
 
-  edge_row = "loss in 22, draw, loss in 22"
-  check(verdicts(solution.answer(game)), "{edge_row}, draw, win in 27, draw, {edge_row}")
+  edge_row: List<Verdict> = [:loss(22), :draw, :loss(22)]
+  check(verdicts(solution.answer(game)), edge_row + [:draw, :win(27), :draw] + edge_row)
 
-  _ = game.make(Move.place(towers.square_at(1, 1)))
+  _ = play(edit game, "b2")
   check("{game.turn}: {solution.answer(game).verdict}", "black: loss in 26")
 }
 
@@ -47,8 +44,8 @@ fn solve_roads() {
   solution = game.solve(924_506)
   if Clock.monotonic() - start > slowest_solution { panic("solving took too long") }
 
-  check(totals(solution), "924506 positions: 405313 white, 405313 black, 113880 draws")
-  check(verdicts(solution.answer(game)), List.filled(9, "draw").join(", "))
+  check(totals(solution), (924_506, 405_313, 405_313, 113_880))
+  check(verdicts(solution.answer(game)), List.filled(9, Verdict.draw))
 
   _ = game.solve(924_505) catch TooManyPositions { limit: 924_505 } { return }
   panic("solving went over its limit")
@@ -57,7 +54,7 @@ fn solve_roads() {
 // Too long for 16 bits, and for a solver that goes over every position for each ply.
 fn solve_a_long_win() {
   game = Game.new(Rules { ..tiny, pieces: 50_000 })
-  check(verdicts(game.solve(1_000_000).answer(game)), "win in 100001, win in 100001")
+  check(verdicts(game.solve(1_000_000).answer(game)), List.filled(2, Verdict.win(100_001)))
 }
 
 fn refusal(solution: Solution, game: Game) -> Text {
@@ -65,34 +62,24 @@ fn refusal(solution: Solution, game: Game) -> Text {
   "covered"
 }
 
-fn listed(answer: Answer) -> Text {
-  answer.moves.map(each => "{each.move} {each.verdict}").join(", ")
-}
-
-fn best(answer: Answer) -> Text {
-  "{answer.best else panic("the game goes on")} {answer.verdict}"
-}
-
-fn verdict_on(answer: Answer, name: Str) -> Text {
-  found = answer.moves.first_where(each => "{each.move}" == name) else panic("{name} isn't listed")
-  "{found.verdict}"
-}
-
 fn opened(rules: Rules, name: Str) -> Game {
   var game = Game.new(rules)
-  _ = game.make(Move.parse(name) else panic("{name} isn't a move"))
+  _ = play(edit game, name)
   game
 }
 
 fn solve_a_mirrored_opening() {
   rules = rules_of(Board.rectangle(3, 3), 3, 2, 2, :captured, :captures(2))
   solution = opened(rules, "a1").solve(1_000_000, count_mirrors_once: true)
-  check(totals(solution), "23633 positions: 11681 white, 11682 black, 270 draws")
-  check(
-    listed(solution.answer(opened(rules, "c3"))),
-    "a1 loss in 26, b1 draw, c1 loss in 26, a2 draw, b2 win in 21, c2 loss in 12, "
-      + "a3 loss in 26, b3 loss in 12",
-  )
+  check(totals(solution), (23_633, 11_681, 11_682, 270))
+
+  reply = solution.answer(opened(rules, "c3"))
+  check(reply.moves.size, 8)
+  check(settled(reply), [
+    "a1: loss in 26", "b1: draw", "c1: loss in 26",
+    "a2: draw", "b2: win in 21", "c2: loss in 12",
+    "a3: loss in 26", "b3: loss in 12",
+  ])
 
   check(refusal(solution, Game.new(rules)), "other_position")
   check(refusal(solution, opened(rules, "b2")), "other_position")
@@ -103,18 +90,18 @@ fn solve_a_mirrored_puzzle() {
   rules = rules_of(Board.rectangle(3, 3), 4, 2, 2, :captured, :road)
   puzzle = Game.set_up(rules, "b bw wb\n. . .\n. . w", captured: [1, 1])
   solution = puzzle.solve(1_000_000, count_mirrors_once: true)
-  check(totals(solution), "14460 positions: 7230 white, 7230 black, 0 draws")
+  check(totals(solution), (14_460, 7230, 7230, 0))
 
   flipped = solution.answer(Game.set_up(rules, "wb bw b\n. . .\nw . .", captured: [1, 1]))
   check("{flipped.moves.size} moves from {flipped.moves[0].move}", "9 moves from a1+")
-  check(best(flipped), "2b3> win in 3")
-  check(verdict_on(flipped, "2b3<"), "win in 7")
-  check(verdict_on(flipped, "b3-"), "loss in 1")
+  check(summary(flipped), "win in 3 by 2b3>")
+  check_listed(flipped, "2b3<: win in 7")
+  check_listed(flipped, "b3-: loss in 1")
 
   turned = solution.answer(Game.set_up(rules, ". . b\n. . bw\nw . wb", captured: [1, 1]))
-  check(best(turned), "2c2+ win in 3")
-  check(verdict_on(turned, "2c2-"), "win in 7")
-  check(verdict_on(turned, "c2<"), "loss in 1")
+  check(summary(turned), "win in 3 by 2c2+")
+  check_listed(turned, "2c2-: win in 7")
+  check_listed(turned, "c2<: loss in 1")
 }
 
 // The option makes this about seven times as fast, so a busy machine won't reverse the two.
@@ -123,31 +110,19 @@ fn solve_mirrored_roads() {
   start = Clock.monotonic()
   solution = game.solve(500_000, count_mirrors_once: true)
   time = Clock.monotonic() - start
-  check(totals(solution), "499594 positions: 248951 white, 248947 black, 1696 draws")
-  check(verdicts(solution.answer(game)), List.filled(9, "win in 13").join(", "))
+  check(totals(solution), (499_594, 248_951, 248_947, 1696))
+  check(verdicts(solution.answer(game)), List.filled(9, Verdict.win(13)))
 
   restart = Clock.monotonic()
   apart = game.solve(3_841_544)
   if Clock.monotonic() - restart <= time { panic("counting mirror images once saved no time") }
-  check(totals(apart), "3841544 positions: 1914359 white, 1914349 black, 12836 draws")
+  check(totals(apart), (3_841_544, 1_914_359, 1_914_349, 12_836))
 
   _ = game.solve(499_593, count_mirrors_once: true) catch TooManyPositions { limit: 499_593 } {
     return
   }
 
   panic("solving went over its limit")
-}
-
-// The best of a few runs, which a busy machine seldom spoils.
-fn time_of(work: fn()) -> Duration {
-  var best = 24h
-  for _ in 0..3 {
-    start = Clock.monotonic()
-    work()
-    best = min(best, Clock.monotonic() - start)
-  }
-
-  best
 }
 
 fn judge_five_plies(edit rng: random.Rng) {

@@ -3,21 +3,10 @@
 import random
 import towers { Board, Game, Rules }
 import /tests/audit/drawn { GoalKind }
+import /tests/helpers { time_of }
 
 // How many times as long as `forced_win` that `winning_line` may take.
 const slowest = 3
-
-// The best of a few runs, which a busy machine seldom spoils.
-fn time_of(work: fn()) -> Duration {
-  var best = 24h
-  for _ in 0..3 {
-    start = Clock.monotonic()
-    work()
-    best = min(best, Clock.monotonic() - start)
-  }
-
-  best
-}
 
 // Each of these games has a win within `max_plies`. Returns whether their lines were quick enough.
 fn keeps_pace(title: Str, games: [Game], max_plies: u8) -> Bool {
