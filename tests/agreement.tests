@@ -1,7 +1,7 @@
 // The package against the model, on random boards, limits and positions.
 import random
 import towers { Direction, Game, IllegalMove, Move, Player, Undo }
-import ./model { Model }
+import ./plain_model { Model }
 import ./variants { move_for, random_game }
 
 fn expect_same_position(game: Game, model: Model) {

@@ -1,9 +1,9 @@
 // Solving with mirror images counted once. The larger examples are in large/main.stet.
 import random
 import towers { Board, Game, Rules, TooManyPositions }
-import ./audit/solved { solve_fully }
 import ./helpers { play, rules_of, settled, summary, tiny, totals }
 import ./plain_mirrors { plain_images, shared_name }
+import ./plain_solver { solve_fully }
 import ./variants { played_game, random_game }
 
 test "mirror images count once toward the limit, but only if that's asked for" {

@@ -1,7 +1,7 @@
 import random
 import towers { Game, Player, Rules }
 import ./helpers { game_of, roads, row_rules }
-import ./model { Model }
+import ./plain_model { Model }
 import ./plain_search { plain_forced_win, plain_winning_line }
 import ./variants { move_for, played_game, random_game }
 

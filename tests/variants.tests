@@ -1,7 +1,7 @@
 // Random games of every kind, each set up both in the package and in the model.
 import random
 import towers { Board, Game, Goal, Move, Overflow, Player, Rules }
-import ./model { Action, Model, Spot }
+import ./plain_model { Action, Model, Spot }
 
 // Everything comes from the seed, so that large boards and limits are as likely as small ones.
 pub fn random_game(edit rng: random.Rng, max_side: Int) -> (Game, Model) {

@@ -6,8 +6,8 @@ import /tests/helpers { game_of }
 import /tests/plain_judge { plain_verdicts }
 import /tests/plain_mirrors { shared_name }
 import /tests/plain_search { plain_forced_win, plain_winning_line }
+import /tests/plain_solver
 import ./drawn { GoalKind }
-import ./solved
 
 const deepest = 9
 
@@ -91,7 +91,7 @@ fn compare_solved_games(effort: Int) {
   var roads = Tally {}, others = Tally {}
   for start in small_games() {
     edit tally = if start.rules.goal is :road { roads } else { others }
-    for index, (game, win) in solved.solve(start, deepest) {
+    for index, (game, win) in plain_solver.solve(start, deepest) {
       // Wins of an even length are rare, so none of those is passed over.
       is_even = win is some(found) and found.plies % 2 == 0
       if is_even or index % max_effort < effort { tally.compare(game, deepest, win) }
@@ -168,7 +168,7 @@ fn Tally.compare_judgment(edit self, game: Game, max_plies: u8, expected: [MoveV
 fn compare_solutions(effort: Int) {
   var tally = Tally {}
   for start in small_games() {
-    positions = solved.solve_fully(start)
+    positions = plain_solver.solve_fully(start)
     solution = start.solve(positions.size)
     if solution.position_count() != positions.size { panic("some positions weren't counted") }
     compare_mirrored_solution(start, positions)
@@ -192,7 +192,7 @@ fn compare_solutions(effort: Int) {
 }
 
 // Counting mirror images once changes the count, and no verdict.
-fn compare_mirrored_solution(start: Game, positions: [solved.Solved]) {
+fn compare_mirrored_solution(start: Game, positions: [plain_solver.Solved]) {
   count = Set.of(positions.map(position => shared_name(position.game))).size
   solution = start.solve(count, count_mirrors_once: true)
   if solution.position_count() != count { panic("positions that aren't images counted as one") }

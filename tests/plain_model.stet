@@ -42,6 +42,7 @@ fn Model.ways_to_drop(self, spot: Spot, direction: Direction, carried: Int) -> L
   next = neighbor(spot, direction)
   if not @stacks.has(next) { return ways }
   for first in 1..=carried {
+    // allow(may-not-terminate): each call has fewer pieces to drop, and there are at most 8.
     for rest in @ways_to_drop(next, direction, carried - first) { ways.push([first] + rest) }
   }
 
