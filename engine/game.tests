@@ -1,6 +1,6 @@
 import random
 import /tests/plain_mirrors { plain_images }
-import /tests/variants { played_game, random_game }
+import /tests/random_games { played_game, random_game }
 import ./board { Board }
 
 with Work = Unlimited {}

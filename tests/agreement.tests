@@ -2,7 +2,7 @@
 import random
 import towers { Direction, Game, IllegalMove, Move, Player, Undo }
 import ./plain_model { Model }
-import ./variants { move_for, random_game }
+import ./random_games { move_for, random_game }
 
 fn expect_same_position(game: Game, model: Model) {
   expect game.turn == model.turn and game.winner() == model.winner()

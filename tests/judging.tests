@@ -2,7 +2,7 @@ import random
 import towers { Board, ForcedWin, Game, Judgment }
 import ./helpers { play, rules_of, settled, summary }
 import ./plain_judge { plain_verdicts }
-import ./variants { played_game, random_game }
+import ./random_games { played_game, random_game }
 
 fn buried_road() -> Game {
   Game.set_up(rules_of(Board.rectangle(3, 3), 6, 3, 3, :captured, :road), ". . .\nwww b .\n. . b")

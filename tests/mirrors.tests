@@ -4,7 +4,7 @@ import towers { Board, Game, Rules, TooManyPositions }
 import ./helpers { play, rules_of, settled, summary, tiny, totals }
 import ./plain_mirrors { plain_images, shared_name }
 import ./plain_solver { solve_fully }
-import ./variants { played_game, random_game }
+import ./random_games { played_game, random_game }
 
 test "mirror images count once toward the limit, but only if that's asked for" {
   game = Game.new(tiny)

@@ -3,7 +3,7 @@ import towers { Game, Player, Rules }
 import ./helpers { game_of, roads, row_rules }
 import ./plain_model { Model }
 import ./plain_search { plain_forced_win, plain_winning_line }
-import ./variants { move_for, played_game, random_game }
+import ./random_games { move_for, played_game, random_game }
 
 fn line_of(game: Game, max_plies: u8) -> Text? {
   (try game.winning_line(max_plies)).map(move => move.text()).join(" ")

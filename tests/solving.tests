@@ -2,7 +2,7 @@ import random
 import towers { Board, Game, Player, Rules, TooManyPositions }
 import ./helpers { play, rules_of, settled, summary, tiny, totals, verdicts }
 import ./plain_solver { solve_fully }
-import ./variants { played_game, random_game }
+import ./random_games { played_game, random_game }
 
 test "solving fails if there are more positions than the limit" {
   limit = each(0, 1, 6)

@@ -7,7 +7,7 @@ import /tests/plain_judge { plain_verdicts }
 import /tests/plain_mirrors { shared_name }
 import /tests/plain_search { plain_forced_win, plain_winning_line }
 import /tests/plain_solver
-import ./drawn { GoalKind }
+import /tests/random_games { GoalKind, random_play }
 
 const deepest = 9
 
@@ -119,7 +119,7 @@ fn compare_deep_searches(edit rng: random.Rng, effort: Int) {
     var tally = Tally {}
     for kind in GoalKind.all {
       for _ in 0..games * effort {
-        positions = drawn.random_play(edit rng, columns, rows, kind)
+        positions = random_play(edit rng, columns, rows, kind)
         game = rng.choice(positions.last_items(max_plies + 1)) else continue
         tally.compare_with_plain(game, max_plies)
       }
@@ -129,14 +129,25 @@ fn compare_deep_searches(edit rng: random.Rng, effort: Int) {
   }
 }
 
+// Whether the player to move has only moves that lose at once, which is how an even win ends.
+fn is_trapped(game: Game) -> Bool {
+  var tried = copy game
+  game.moves().all(move => {
+    undo = tried.make(move) catch _ { panic("{move} was listed") }
+    has_lost = tried.winner() == game.turn.opponent()
+    tried.unmake(undo)
+    has_lost
+  })
+}
+
 const even_plies = 6
 
 // Plays on until a player is trapped, and searches from the other player's turns before that.
 fn compare_even_wins(edit rng: random.Rng, kind: GoalKind, effort: Int) {
   var tally = Tally {}
   for _ in 0..500_000 * effort {
-    positions = drawn.random_play(edit rng, 2 + rng.below(4), 2 + rng.below(3), kind)
-    if positions.last() is some(last) and drawn.is_trapped(last) {
+    positions = random_play(edit rng, 2 + rng.below(4), 2 + rng.below(3), kind)
+    if positions.last() is some(last) and is_trapped(last) {
       for back in 2..=min(even_plies, positions.size) by 2 {
         game = positions[positions.size - back]
         tally.compare_with_plain(game, even_plies)
@@ -218,7 +229,7 @@ fn compare_deep_judgments(edit rng: random.Rng, effort: Int) {
     var tally = Tally {}
     for kind in GoalKind.all {
       for _ in 0..games * effort {
-        positions = drawn.random_play(edit rng, columns, rows, kind)
+        positions = random_play(edit rng, columns, rows, kind)
         game = rng.choice(positions.last_items(max_plies + 1)) else continue
         tally.compare_judgment(game, max_plies, plain_verdicts(game, max_plies))
       }

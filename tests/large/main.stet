@@ -1,8 +1,8 @@
 // Judging and solving at sizes that need an optimized build. test/large.sh builds and runs this.
 import random
 import towers { Answer, Board, Game, Goal, Rules, Solution, TooManyPositions, Verdict }
-import /tests/audit/drawn { GoalKind }
 import /tests/helpers { play, rules_of, settled, summary, time_of, tiny, totals, verdicts }
+import /tests/random_games { GoalKind, random_play }
 
 fn check<T: Equal + Shown>(found: T, expected: T) {
   Console.print("{found}")
@@ -154,7 +154,7 @@ fn time_steps(edit rng: random.Rng) {
   for side in [2, 3, 5, 8] {
     for kind in GoalKind.all {
       for _ in 0..4 {
-        games.push(rng.choice(drawn.random_play(edit rng, side, side, kind)) else continue)
+        games.push(rng.choice(random_play(edit rng, side, side, kind)) else continue)
       }
     }
   }

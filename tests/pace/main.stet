@@ -2,8 +2,8 @@
 // that, so test/pace.sh builds and runs this.
 import random
 import towers { Board, Game, Rules }
-import /tests/audit/drawn { GoalKind }
 import /tests/helpers { time_of }
+import /tests/random_games { GoalKind, random_play }
 
 // How many times as long as `forced_win` that `winning_line` may take.
 const slowest = 3
@@ -46,7 +46,7 @@ const games_per_setting = 20
 fn games_won_in(edit rng: random.Rng, kind: GoalKind, side: Int, plies: u8) -> List<Game> {
   var games = List<Game>()
   while games.size < games_per_setting {
-    game = rng.choice(drawn.random_play(edit rng, side, side, kind).last_items(plies)) else continue
+    game = rng.choice(random_play(edit rng, side, side, kind).last_items(plies)) else continue
     if game.forced_win(plies)?.plies == plies { games.push(game) }
   }
 
