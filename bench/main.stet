@@ -2,6 +2,7 @@
 import random
 import towers { Board, Game, Rules }
 import /tests/helpers { rules_of }
+import /tests/random_games { play_on }
 import ./walk { walk }
 
 const positions_per_search = 200
@@ -9,11 +10,7 @@ const positions_per_search = 200
 // Plays random moves, and stops short of any that would end the game.
 fn middle_game(rules: Rules, plies: Int, edit rng: random.Rng) -> Game {
   var game = Game.new(rules)
-  for _ in 0..plies {
-    undo = game.make(game.moves().get(rng.below(game.move_count())) else panic("it was counted"))
-    if game.winner() is not none { game.unmake(undo) }
-  }
-
+  for _ in 0..plies { play_on(edit game, edit rng) }
   game
 }
 

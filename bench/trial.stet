@@ -4,6 +4,7 @@
 // The answers go to standard output, and are the same on every run. The times go to the log.
 import random
 import towers { Board, Game, Player, Rules, Undo }
+import /tests/random_games { random_move }
 import ./walk { walk }
 
 const games_per_round = 10_000
@@ -60,8 +61,7 @@ fn play_games(rules: Rules, edit rng: random.Rng) -> Games {
   var games = Games {}, game = Game.new(rules), undos = List<Undo>()
   for _ in 0..games_per_round {
     while undos.size < max_game_plies and game.winner() is none {
-      move = game.moves().get(rng.below(game.move_count())) else panic("it was counted")
-      undos.push(game.make(move))
+      undos.push(game.make(random_move(game, edit rng)))
     }
 
     games.plies += undos.size

@@ -1,6 +1,6 @@
 import random
 import /tests/plain_mirrors { plain_images }
-import /tests/random_games { played_game, random_game }
+import /tests/random_games { played_game, random_game, random_move }
 import ./board { Board }
 
 with Work = Unlimited {}
@@ -91,7 +91,7 @@ fn quiet_road_games(seed: u64) -> List<Game> {
     for _ in 0..4 {
       if game.rules.goal is not :road or game.winner() is not none { break }
       if game.winning_move() is none { games.push(game) }
-      _ = game.make(game.moves().get(rng.below(game.move_count())) else panic("it was counted"))
+      _ = game.make(random_move(game, edit rng))
     }
   }
 
@@ -234,7 +234,8 @@ test "a key gives back its position, in any game with the same rules" (seed: u64
       expect loaded.is_same_position(game) and loaded.winner() == game.winner()
     }
 
-    _ = game.make(game.moves().get(rng.below(max(game.move_count(), 1))) else break)
+    if game.winner() is not none { break }
+    _ = game.make(random_move(game, edit rng))
   }
 }
 

@@ -2,6 +2,7 @@
 import random
 import towers { Board, Game, Rules, Undo }
 import ./helpers { counts, play, row_rules }
+import ./random_games { random_move }
 
 test "a search can go to its full depth in a game that never ends" {
   rules = Rules { ..row_rules(5), board: Board.parse(". . # . ."), pieces: 1 }
@@ -36,11 +37,7 @@ test "a long game on the largest board unwinds to its start" {
   }
 
   var game = Game.new(rules), undos = List<Undo>(), rng = random.new(7)
-  for _ in 0..5000 {
-    move = game.moves().get(rng.below(game.move_count())) else panic("it was counted")
-    undos.push(game.make(move))
-  }
-
+  for _ in 0..5000 { undos.push(game.make(random_move(game, edit rng))) }
   for undo in reverse undos { game.unmake(undo) }
   expect game.is_same_position(Game.new(rules))
 }

@@ -4,6 +4,17 @@ import random
 import towers { Board, Game, Goal, Move, Overflow, Player, Rules }
 import ./plain_model { Action, Model, Spot }
 
+// Picks any legal move, in a game that isn't over.
+pub inline fn random_move(game: Game, edit rng: random.Rng) -> Move {
+  game.moves().get(rng.below(game.move_count())) else panic("it was counted")
+}
+
+// Makes a random move, unless that one would end the game.
+pub fn play_on(edit game: Game, edit rng: random.Rng) {
+  undo = game.make(random_move(game, edit rng))
+  if game.winner() is not none { game.unmake(undo) }
+}
+
 // Everything comes from the seed, so that large boards and limits are as likely as small ones.
 pub fn random_game(edit rng: random.Rng, max_side: Int) -> (Game, Model) {
   var model = random_model(edit rng, 1 + rng.below(max_side), 1 + rng.below(max_side))
@@ -42,9 +53,8 @@ pub fn played_game(edit rng: random.Rng, columns: Int, rows: Int) -> Game {
 
   var game = Game.new(rules)
   for _ in 0..rng.below(4 * columns * rows) {
-    move = game.moves().get(rng.below(max(game.move_count(), 1))) else break
-    undo = game.make(move)
-    if game.winner() is not none { game.unmake(undo) }
+    if game.winner() is not none { break }
+    play_on(edit game, edit rng)
   }
 
   game
@@ -121,7 +131,7 @@ pub fn random_play(edit rng: random.Rng, columns: Int, rows: Int, kind: GoalKind
   var game = random_start(edit rng, rules), positions = List<Game>()
   while game.winner() is none and positions.size < max_game_plies {
     positions.push(game)
-    move = game.moves().get(rng.below(game.move_count())) else panic("it was counted")
+    move = random_move(game, edit rng)
     _ = game.make(move) catch _ { panic("{move} was listed") }
   }
 

@@ -3,7 +3,7 @@ import towers { Game, Player, Rules }
 import ./helpers { game_of, roads, row_rules }
 import ./plain_model { Model }
 import ./plain_search { plain_forced_win, plain_winning_line }
-import ./random_games { move_for, played_game, random_game }
+import ./random_games { move_for, played_game, random_game, random_move }
 
 fn line_of(game: Game, max_plies: u8) -> Text? {
   (try game.winning_line(max_plies)).map(move => move.text()).join(" ")
@@ -127,7 +127,7 @@ test "the shortcuts lose no win, at any point in a game" (seed: u64) {
       if win is some(found) { expect plain_win(edit game, attacker, found.plies) }
       too_few = if win is some(found) { found.plies - 1 } else { max_plies }
       expect not plain_win(edit game, attacker, too_few)
-      _ = game.make(game.moves().get(rng.below(game.move_count())) else panic("it was counted"))
+      _ = game.make(random_move(game, edit rng))
     }
   }
 }
@@ -149,7 +149,7 @@ test "a win at once is the first listed move that wins, at any point in a game" 
   for _ in 0..30 {
     expect game.forced_win(1) == plain_forced_win(game, 1)
     if game.winner() is not none { break }
-    _ = game.make(game.moves().get(rng.below(game.move_count())) else panic("it was counted"))
+    _ = game.make(random_move(game, edit rng))
   }
 }
 

@@ -2,7 +2,7 @@
 import random
 import towers { Answer, Board, Game, Goal, Rules, Solution, TooManyPositions, Verdict }
 import /tests/helpers { play, rules_of, settled, summary, time_of, tiny, totals, verdicts }
-import /tests/random_games { GoalKind, random_play }
+import /tests/random_games { GoalKind, play_on, random_play }
 
 fn check<T: Equal + Shown>(found: T, expected: T) {
   Console.print("{found}")
@@ -129,8 +129,7 @@ fn judge_five_plies(edit rng: random.Rng) {
   var game = Game.new(rules_of(Board.rectangle(5, 5), 21, 5, 5, :returned, :road)), slowest = 0s
   for _ in 0..100 {
     slowest = max(slowest, time_of(() => { _ = game.judge(5) }))
-    undo = game.make(game.moves().get(rng.below(game.move_count())) else panic("it was counted"))
-    if game.winner() is not none { game.unmake(undo) }
+    play_on(edit game, edit rng)
   }
 
   Console.print("Five plies of a 5 by 5 road game: at most {slowest.ms()} ms")
