@@ -57,22 +57,20 @@ test "a solution covers the images of what play can reach, and no more" {
 
 // The flip puts both towers on squares, but only the one on a1 can move.
 test "a flip that would move a hole isn't a mirror image" {
-  rules = Rules { ..tiny, board: Board.parse(". . # .") }
-  (position, flipped) = (Game.set_up(rules, "w . # b"), Game.set_up(rules, "b . # w"))
-  solution = Game.new(rules).solve(100, count_mirrors_once: true)
+  lost = each(u32(0), 1)
+  rules = Rules { ..tiny, board: Board.parse(". . # ."), pieces: 1 + lost }
+  position = Game.set_up(rules, "w . # b", captured: [lost, lost])
+  flipped = Game.set_up(rules, "b . # w", captured: [lost, lost])
+  alone = position.solve(100, count_mirrors_once: true)
+  expect alone.position_count() == 2 and settled(alone.answer(position)) == ["a1>: win in 1"]
+  expect alone.answer(flipped) fails :other_position
+
+  // From the empty board, play reaches both, and they have their own verdicts.
+  start = Game.set_up(rules, ". . # .", captured: [lost, lost])
+  solution = start.solve(100, count_mirrors_once: true)
   expect summary(solution.answer(position)) == "win in 1 by a1>"
   expect summary(solution.answer(flipped)) == "loss in 0"
-  expect totals(solution) == totals(Game.new(rules).solve(100))
-  expect position.solve(100, count_mirrors_once: true).answer(flipped) fails :other_position
-}
-
-test "a solution refuses a flip that would move a hole, though it has the same captures" {
-  rules = Rules { ..tiny, board: Board.parse(". . # ."), pieces: 2 }
-  position = Game.set_up(rules, "w . # b", captured: [1, 1])
-  solution = position.solve(100, count_mirrors_once: true)
-  expect solution.position_count() == 2
-  expect settled(solution.answer(position)) == ["a1>: win in 1"]
-  expect solution.answer(Game.set_up(rules, "b . # w", captured: [1, 1])) fails :other_position
+  expect totals(solution) == totals(start.solve(100))
 }
 
 const affordable = 200

@@ -65,17 +65,6 @@ test "an illegal move says why, and changes nothing" {
   expect play(edit game, "b1") fails :square_is_taken
 }
 
-test "an Undo only fits the position that its move led to" {
-  var game = Game.new(row_rules(3)), other = Game.new(Rules { ..row_rules(3), pieces: 9 })
-  first = play(edit game, "a1")
-  second = play(edit game, "b1")
-  foreign = play(edit other, "a1")
-  expect game.is_latest(second) and not game.is_latest(first)
-
-  game.unmake(second)
-  expect game.is_latest(first) and not game.is_latest(second) and not game.is_latest(foreign)
-}
-
 test "two orders of moves can reach the same position" {
   var game = Game.new(row_rules(3)), other = Game.new(row_rules(3))
   for name in ["a1", "b1", "c1"] { _ = play(edit game, name) }
@@ -83,29 +72,4 @@ test "two orders of moves can reach the same position" {
   expect not game.is_same_position(other)
   _ = play(edit other, "a1")
   expect game.is_same_position(other)
-}
-
-test "an Undo doesn't fit a game whose overflow went elsewhere" {
-  rules = Rules { ..row_rules(3), height_limit: 1 }
-  var game = Game.set_up(rules, "w b .")
-  var other = Game.set_up(Rules { ..rules, overflow: :returned }, "w b .")
-  _ = play(edit game, "a1>")
-  expect not game.is_latest(play(edit other, "a1>"))
-}
-
-// The hole's bit and the height limit's lowest once canceled out in the hash of the start.
-test "an Undo doesn't fit a game with another board and height limit" {
-  rules = Rules { ..row_rules(5), board: Board.rectangle(5, 5) }
-  holed = Board.parse(". . . # .\n" + ". . . . .\n".repeat(4))
-  var game = Game.new(rules), other = Game.new(Rules { ..rules, board: holed, height_limit: 5 })
-  _ = play(edit game, "a1")
-  expect not game.is_latest(play(edit other, "a1"))
-}
-
-test "an Undo doesn't fit a game in which two buried pieces have changed places" {
-  rules = Rules { ..row_rules(3), pieces: 100, height_limit: 63 }
-  var game = Game.set_up(rules, ". b{"w".repeat(62)} {"w".repeat(28)}")
-  var other = Game.set_up(rules, ". {"w".repeat(63)} b{"w".repeat(27)}")
-  _ = play(edit game, "b1<")
-  expect not game.is_latest(play(edit other, "b1<"))
 }

@@ -1,8 +1,18 @@
-// An Undo is only told from another game's by a hash, and no claim covers that. A weak hash shows
-// where two games are almost alike, so this compares each small change to a start with every other.
+// The check on an Undo. It's only told from another game's by a hash, and no claim covers that.
 import random
 import towers { Board, Game, HeightLimit, Move, Overflow, Player, Rules, Undo }
-import ./helpers { counts, play, rules_of, sketch }
+import ./helpers { counts, play, row_rules, rules_of, sketch }
+
+test "an Undo only fits the position that its move led to" {
+  var game = Game.new(row_rules(3)), other = Game.new(Rules { ..row_rules(3), pieces: 9 })
+  first = play(edit game, "a1")
+  second = play(edit game, "b1")
+  foreign = play(edit other, "a1")
+  expect game.is_latest(second) and not game.is_latest(first)
+
+  game.unmake(second)
+  expect game.is_latest(first) and not game.is_latest(second) and not game.is_latest(foreign)
+}
 
 test "an Undo fits a copy or a replay of its game, but not the same position reached another way" {
   rules = rules_of(Board.rectangle(3, 1), 2, 1, 1, :captured, :last_move)
@@ -20,6 +30,31 @@ test "an Undo fits a copy or a replay of its game, but not the same position rea
   var shortcut = Game.set_up(rules, "w b .")
   _ = play(edit shortcut, "a1>")
   expect shortcut.is_same_position(game) and not shortcut.is_latest(undo)
+}
+
+test "an Undo doesn't fit a game whose overflow went elsewhere" {
+  rules = Rules { ..row_rules(3), height_limit: 1 }
+  var game = Game.set_up(rules, "w b .")
+  var other = Game.set_up(Rules { ..rules, overflow: :returned }, "w b .")
+  _ = play(edit game, "a1>")
+  expect not game.is_latest(play(edit other, "a1>"))
+}
+
+// The hole's bit and the height limit's lowest once canceled out in the hash of the start.
+test "an Undo doesn't fit a game with another board and height limit" {
+  rules = Rules { ..row_rules(5), board: Board.rectangle(5, 5) }
+  holed = Board.parse(". . . # .\n" + ". . . . .\n".repeat(4))
+  var game = Game.new(rules), other = Game.new(Rules { ..rules, board: holed, height_limit: 5 })
+  _ = play(edit game, "a1")
+  expect not game.is_latest(play(edit other, "a1"))
+}
+
+test "an Undo doesn't fit a game in which two buried pieces have changed places" {
+  rules = Rules { ..row_rules(3), pieces: 100, height_limit: 63 }
+  var game = Game.set_up(rules, ". b{"w".repeat(62)} {"w".repeat(28)}")
+  var other = Game.set_up(rules, ". {"w".repeat(63)} b{"w".repeat(27)}")
+  _ = play(edit game, "b1<")
+  expect not game.is_latest(play(edit other, "b1<"))
 }
 
 // The cells of an 8 by 8 diagram are by square. The first is always empty, to place a piece on.
@@ -92,6 +127,8 @@ fn Start.with_neighbors(self) -> List<Start> {
   starts
 }
 
+// A weak hash shows where two games are almost alike, so this compares each small change to a start
+// with every other.
 test "an Undo fits its own game, and none that started a little differently" (seed: u64) {
   set_time_limit(120s)
   var rng = random.new(seed)
