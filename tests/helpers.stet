@@ -20,6 +20,15 @@ pub fn row_rules(columns: towers.Side) -> Rules {
 pub const tiny = rules_of(Board.rectangle(2, 1), 1, 1, 1, :captured, :last_move)
 pub const roads = rules_of(Board.rectangle(3, 3), 10, 4, 4, :captured, :road)
 
+pub const notched = rules_of(
+  board_of("# . . / . . .") catch _ { panic("that's a board") },
+  5,
+  3,
+  3,
+  :captured,
+  :last_move,
+)
+
 // A sketch is a diagram on one line, with a slash between rows.
 pub fn sketch(game: Game) -> Text {
   game.diagram().lines().map(line => line.words().list().join(" ")).join(" / ")
