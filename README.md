@@ -236,13 +236,13 @@ The proofs are about calls that return, and it isn't proved that every call ends
 
 - **The search's answers.** That a forced win holds, that none is missed, and which move and line are picked:
   - `stet test` compares it with trying every move, on random boards, limits and positions.
-  - test/audit.sh compares it to 9 plies with fourteen small games that are solved outright, which have about 4,000 wins of an even length. It also compares it with a plain search, to 9 plies on 3 by 3, 7 on 5 by 5 and 5 on 8 by 8. slow/audit.sh does 20 times as much. Wins of four or more plies with an even length are rare in road games. It tries about 280, nearly all on boards of four or five squares.
+  - test/deep_wins.sh compares it to 9 plies with fourteen small games that are solved outright, which have about 4,000 wins of an even length. It also compares it with a plain search, to 9 plies on 3 by 3, 7 on 5 by 5 and 5 on 8 by 8. slow/deep_wins.sh does 20 times as much. Wins of four or more plies with an even length are rare in road games. It tries about 280, nearly all on boards of four or five squares.
   - A move that it skips as no win in three plies leaves the defender a safe reply, and one that it skips as no answer to a threat does lose.
 - **The verdicts.** That they're right, to the ply, and that judging, solving and the forced win agree:
   - `stet test` compares judging with trying every move and with `forced_win`, and solving with a plain solver, on random games. It also stops judging at each step of two searches, and at random steps of others.
-  - test/verdicts.sh compares every verdict of the fourteen small games with the plain solver's, and judges a sample of their positions to 9 plies. It also compares judging with trying every move, to 7 plies on 3 by 3, 5 on 5 by 5 and 3 on 8 by 8. slow/audit.sh does more.
+  - test/deep_verdicts.sh compares every verdict of the fourteen small games with the plain solver's, and judges a sample of their positions to 9 plies. It also compares judging with trying every move, to 7 plies on 3 by 3, 5 on 5 by 5 and 3 on 8 by 8. slow/deep_verdicts.sh does more.
   - test/large.sh solves games of up to 3,841,544 positions, and one with a win in 100,001. It checks that a step takes roughly as long on any board.
-- **Counting mirror images once.** That mirror images play alike, so that the option changes no answer, and that the counts, the limit and what's covered are exact. `stet test` compares random games, with and without holes, with the plain solver and with flipped diagrams. test/verdicts.sh compares the count and every verdict of the fourteen small games, and test/large.sh checks that the option saves time. Its memory was measured by hand.
+- **Counting mirror images once.** That mirror images play alike, so that the option changes no answer, and that the counts, the limit and what's covered are exact. `stet test` compares random games, with and without holes, with the plain solver and with flipped diagrams. test/deep_verdicts.sh compares the count and every verdict of the fourteen small games, and test/large.sh checks that the option saves time. Its memory was measured by hand.
 - **Reading and writing.** That `Board.parse`, `Game.set_up`, `Move.spread` and `Move.parse` build the board, position or move that they were given, and that diagrams and names read back.
 - **The rules as a whole.** The proofs could share a misreading of the rules, so random games are also compared with a plain model that keeps lists of pieces.
 
