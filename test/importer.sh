@@ -2,12 +2,7 @@
 # A program that imports the package isn't told of unproved guards in it. The package's inline
 # functions are checked as part of their callers, so only such a program can show this.
 set -e
-package=$PWD
-folder=$(mktemp -d)
-trap 'rm -rf "$folder"' EXIT
-cd "$folder"
-stet new . tool empty > /dev/null
-stet add "$package" games/towers > /dev/null
+. test/shared/new_importer.sh
 
 # Each call has a function of its own, where nothing is known about its arguments.
 cat > src/main.stet <<'PROGRAM'
@@ -47,7 +42,7 @@ fn main() {
 }
 PROGRAM
 
-stet check -v > report 2>&1 || { cat report; exit 1; }
+check
 if grep 'deps/games.towers/.*unproved' report; then exit 1; fi
 
 # The search for a function's proofs has a limit, so a long enough caller keeps any inlined guard
@@ -99,11 +94,13 @@ fn main() {
 PROGRAM
 
 types=$(sed -n 's/^pub type \([A-Za-z]*\) .*/\1/p' "$package/towers.stet" | paste -s -d '|' -)
-for name in $(sed -En "s/^pub inline fn ($types)\.([a-z_]*).*/\2/p" "$package"/engine/*.stet); do
+inlined=$(cat "$package"/engine/*.stet "$package"/engine/*/*.stet |
+  sed -En "s/^pub inline fn ($types)\.([a-z_]*).*/\2/p")
+for name in $inlined; do
   grep -qF ".$name(" src/main.stet || { echo "call_all has to call $name"; exit 1; }
 done
 
-stet check -v > report 2>&1 || { cat report; exit 1; }
+check
 grep -q 'unproved.*u8(word.count_ones())' report || { echo "the search wasn't used up"; exit 1; }
 
 # The report also notes a match on the goal, whose guard the prover knows to hold.

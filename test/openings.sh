@@ -2,12 +2,7 @@
 # Programs that import the package and play through an opening, with a statement for each move.
 # Each has to print the right answers, and checking it has to say nothing about the package.
 set -e
-package=$PWD
-folder=$(mktemp -d)
-trap 'rm -rf "$folder"' EXIT
-cd "$folder"
-stet new . tool empty > /dev/null
-stet add "$package" games/towers > /dev/null
+. test/shared/new_importer.sh
 
 # These print parts of a program's main. The Undo of the nth move is undo_n.
 make_each() {
@@ -42,7 +37,7 @@ $3
 PROGRAM
   title=$1
   shift 3
-  stet check -v > report 2>&1 || { cat report; exit 1; }
+  check
   if grep 'games.towers' report; then echo "$title: it's warned of the package"; failed=1; fi
 
   stet build > report 2>&1 || { cat report; exit 1; }
