@@ -88,7 +88,7 @@ proof fn flood_grows(side: Squares, squares: Squares, reached: Squares) {
     link_extends(side, squares, square - 8, square)
     link_extends(side, squares, square + 8, square)
     link_extends(side, squares, square - 1, square)
-    link_extends(side, squares, square + 1, square)
+    link_extends(side, squares, square + 1, square)  // The last of the four neighbors.
   }
 }
 

@@ -83,7 +83,7 @@ proof fn same_number(a: u64, after_a: [u8], b: u64, after_b: [u8]) {
 
   // Reading the same bytes gives back both numbers.
   leb128.reads_back(leb128.encoding(Int(a)) + after_a, a)
-  leb128.reads_back(leb128.encoding(Int(b)) + after_b, b)
+  leb128.reads_back(leb128.encoding(Int(b)) + after_b, b)  // And likewise the other.
 }
 
 proof fn same_counts(a: [u32; 2], after_a: [u8], b: [u32; 2], after_b: [u8]) {
