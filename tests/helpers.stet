@@ -60,7 +60,9 @@ pub fn game_of(
   Game.set_up(rules, diagram_of(text), turn, captured)
 }
 
-pub fn move_named(name: Str) -> Move { Move.parse(name) else panic("{name} isn't a move") }
+pub data NotAMove { name: Text }
+
+pub fn move_named(name: Str) -> Move { Move.parse(name) else fail NotAMove { name } }
 
 pub fn play(edit game: Game, name: Str) -> Undo { game.make(move_named(name)) }
 
